@@ -1,0 +1,73 @@
+// Where the partners stand. They circle their joined hands once in each bar, and a bar is a
+// distance along the line. Nothing here knows the time.
+import math { tau }
+import ./grid { Point }
+import ./tile { Partner }
+
+// How far the hands travel in one step.
+pub const stride = 100
+pub const steps_per_beat = 16
+pub const beats_per_bar = 3
+pub const steps_per_bar = beats_per_bar * steps_per_beat
+
+// How far each partner is from the hands, and how far around itself it cleans.
+pub const arm_length = 1300
+pub const head_radius = 300
+
+// The way from the hands to the broom. Its length is only rounded by a thousandth of a tile.
+type Arm { x: i16, y: i16 }
+  where (arm_length - 1) * (arm_length - 1) < x * x + y * y < (arm_length + 1) * (arm_length + 1)
+
+// The broom begins each bar on the far side of the hands, and goes round clockwise.
+const arms: List<Arm> = List.filled_by(steps_per_bar, step => {
+  angle = tau * F64(step) / F64(steps_per_bar)
+  Arm { x: share_of_arm(angle.sin()), y: share_of_arm(-angle.cos()) }
+})
+
+fn share_of_arm(share: F64) -> i16 {
+  i16((share * F64(arm_length)).round().to_int_clamped(-arm_length, arm_length))
+}
+
+pub type Couple { pub readonly hands: Point, pub readonly broom: Point, pub readonly mop: Point }
+  // The partners are exactly opposite each other, at arm's length from their hands.
+  claim @broom.x + @mop.x == 2 * @hands.x and @broom.y + @mop.y == 2 * @hands.y
+  claim @broom.distance_squared(@hands) > (arm_length - 1) * (arm_length - 1)
+  claim @broom.distance_squared(@hands) < (arm_length + 1) * (arm_length + 1)
+
+// The couple whose hands have come here in this many steps.
+pub fn Couple.new(hands: Point, steps: Size) -> Couple {
+  claim result.hands == hands
+
+  arm = arms[steps % steps_per_bar]
+  Couple {
+    hands,
+    broom: Point { x: hands.x + arm.x, y: hands.y + arm.y },
+    mop: Point { x: hands.x - arm.x, y: hands.y - arm.y },
+  }
+}
+
+pub fn Couple.place_of(self, partner: Partner) -> Point {
+  if partner == :broom { @broom } else { @mop }
+}
+
+// The partners are too far apart to touch one tile together, so there's never a tie to break.
+pub fn Couple.partner_on(self, tile: Int) -> Partner? {
+  claim (result == some(Partner.broom)) == @broom.reaches(tile, head_radius)
+  claim (result == some(Partner.mop)) == @mop.reaches(tile, head_radius)
+
+  spec span = grid.tile_size + 2 * head_radius
+  prove not (-span < @broom.x - @mop.x < span and -span < @broom.y - @mop.y < span)
+  if @broom.reaches(tile, head_radius) { return :broom }
+  if @mop.reaches(tile, head_radius) { return :mop }
+  none
+}
+
+// Wherever the line has led, the same distance gives the same turn, and so does a whole bar more.
+pub proof fn turning_depends_only_on_distance(here: Point, there: Point, steps: Size, later: Size) {
+  require later == steps or later == steps + steps_per_bar
+
+  spec one = Couple(here, steps)
+  spec other = Couple(there, later)
+  claim one.broom.x - here.x == other.broom.x - there.x
+  claim one.broom.y - here.y == other.broom.y - there.y
+}
