@@ -1,0 +1,45 @@
+// The path of the couple's joined hands. It's kept as points that are all one stride apart, so
+// counting steps measures distance, and the line can't remember how quickly it was drawn.
+import ./couple { Couple, stride }
+import ./grid { Point }
+import ./plan { Plan }
+
+pub type Line { pub readonly plan: Plan, pub readonly points: List<Point> }
+  claim @points.size >= 1 and @points[0] == @plan.start
+  // The line ends before the music does.
+  claim @points.size - 1 <= @plan.bars * couple.steps_per_bar
+  // Every step is a tenth of a tile, to within one percent.
+  claim every i in 1..@points.size {
+    99 * 99 <= @points[i].distance_squared(@points[i - 1]) <= 101 * 101
+  }
+  claim every i in 1..@points.size { @plan.has_space_at(@points[i]) }
+
+pub fn Line.new(plan: Plan) -> Line { Line { plan, points: [plan.start] } }
+
+pub fn Line.steps(self) -> Size { @points.size - 1 }
+pub fn Line.steps_left(self) -> Int { @plan.max_steps() - @steps() }
+pub fn Line.tip(self) -> Point { @points[@steps()] }
+pub fn Line.couple_at(self, step: Size) -> Couple { Couple(@points[step], step) }
+
+pub fn Line.can_step_to(self, next: Point) -> Bool {
+  @steps_left() > 0
+    and @plan.has_space_at(next)
+    and (stride - 1) * (stride - 1) <= next.distance_squared(@tip()) <= (stride + 1) * (stride + 1)
+}
+
+// Returns false if the step isn't allowed.
+pub fn Line.step_to(edit self, next: Point) -> Bool {
+  claim result == (old self).can_step_to(next)
+  claim @points == if result { old @points + [next] } else { old @points }
+
+  if not @can_step_to(next) { return false }
+  @points.push(next)
+  true
+}
+
+// Takes back the last steps, or all of them if there are fewer.
+pub fn Line.rub_out(edit self, steps: Size) {
+  claim @points == (old @points)[..max(old @points.size - steps, 1)]
+
+  @points.truncate(max(@points.size - steps, 1))
+}
