@@ -36,6 +36,7 @@ pub type Couple { pub readonly hands: Point, pub readonly broom: Point, pub read
 
 // The couple whose hands have come here in this many steps.
 pub fn Couple.new(hands: Point, steps: Size) -> Couple {
+  require hands.is_on_floor()
   claim result.hands == hands
 
   arm = arms[steps % steps_per_bar]
@@ -64,6 +65,7 @@ pub fn Couple.partner_on(self, tile: Int) -> Partner? {
 
 // Wherever the line has led, the same distance gives the same turn, and so does a whole bar more.
 pub proof fn turning_depends_only_on_distance(here: Point, there: Point, steps: Size, later: Size) {
+  require here.is_on_floor() and there.is_on_floor()
   require later == steps or later == steps + steps_per_bar
 
   spec one = Couple(here, steps)

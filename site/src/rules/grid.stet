@@ -10,6 +10,8 @@ pub const height = rows * tile_size
 
 pub data Point { x: Int, y: Int }
 
+pub fn Point.is_on_floor(self) -> Bool { 0 <= @x <= width and 0 <= @y <= height }
+
 pub fn Point.distance_squared(self, other: Point) -> Int {
   (@x - other.x) * (@x - other.x) + (@y - other.y) * (@y - other.y)
 }

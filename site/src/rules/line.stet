@@ -19,7 +19,13 @@ pub fn Line.new(plan: Plan) -> Line { Line { plan, points: [plan.start] } }
 pub fn Line.steps(self) -> Size { @points.size - 1 }
 pub fn Line.steps_left(self) -> Int { @plan.max_steps() - @steps() }
 pub fn Line.tip(self) -> Point { @points[@steps()] }
-pub fn Line.couple_at(self, step: Size) -> Couple { Couple(@points[step], step) }
+
+pub fn Line.couple_at(self, step: Size) -> Couple {
+  require step < @points.size
+  claim result == Couple(@points[step], step)
+
+  Couple(@points[step], step)
+}
 
 pub fn Line.can_step_to(self, next: Point) -> Bool {
   @steps_left() > 0

@@ -10,7 +10,7 @@ pub const clearance = couple.arm_length + couple.head_radius + 1
 
 // `start` is where the couple wait, and `bars` is how long the music lasts.
 pub data Plan { tiles: List<Tile>, start: Point, tables: List<Point>, bars: u8 }
-  where tiles.size == grid.tile_count
+  where tiles.size == grid.tile_count and start.is_on_floor()
 
 // Reads a sketch that has a mark for each tile: `#` for dust, `S` for the start, `T` for a table,
 // and `.` for nothing. `$` is a start that's dusty too.

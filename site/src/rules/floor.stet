@@ -1,0 +1,50 @@
+// What a dance along a line does to the floor.
+import ./couple { Couple }
+import ./grid
+import ./line { Line }
+import ./tile { Partner, Tile, after, touched }
+
+// Who touches this tile at each of the line's first points, in order.
+spec fn touches(line: Line, index: Int, point_count: Size) -> [Partner] {
+  require point_count <= line.points.size
+
+  if point_count == 0 { return [] }
+  earlier = touches(line, index, point_count - 1)
+  partner = line.couple_at(point_count - 1).partner_on(index) else return earlier
+  earlier + [partner]
+}
+
+// The tiles, once the couple have passed this many of the line's points.
+pub fn partway(line: Line, point_count: Size) -> List<Tile> {
+  require point_count <= line.points.size
+  claim result.size == grid.tile_count
+  claim every index in 0..grid.tile_count {
+    result[index] == after(line.plan.tiles[index], touches(line, index, point_count))
+  }
+
+  var tiles = line.plan.tiles
+  for step in 0..point_count {
+    invariant tiles.size == grid.tile_count
+    invariant every index in 0..grid.tile_count {
+      tiles[index] == after(line.plan.tiles[index], touches(line, index, step))
+    }
+
+    clean(edit tiles, line.couple_at(step))
+  }
+
+  tiles
+}
+
+pub fn at_end(line: Line) -> List<Tile> { partway(line, line.points.size) }
+
+fn clean(edit tiles: List<Tile>, couple: Couple) {
+  claim tiles.size == old tiles.size
+  claim every index, tile in old tiles {
+    tiles[index]
+      == if couple.partner_on(index) is some(partner) { touched(tile, partner) } else { tile }
+  }
+
+  for index in 0..tiles.size {
+    if couple.partner_on(index) is some(partner) { tiles[index] = touched(tiles[index], partner) }
+  }
+}

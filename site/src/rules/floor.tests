@@ -1,0 +1,66 @@
+import math { tau }
+import ./grid { Point }
+import ./helpers { dusty_room, straight_line }
+
+fn wander(edit line: Line, degrees: Int, steps: Int) {
+  angle = F64(degrees) * tau / 360.0
+  dx = (100.0 * angle.cos()).round().to_int_clamped(-100, 100)
+  dy = (100.0 * angle.sin()).round().to_int_clamped(-100, 100)
+  for _ in 0..steps {
+    _ = line.step_to(Point { x: line.tip().x + dx, y: line.tip().y + dy })
+  }
+}
+
+test "before the dance, the floor is as the guests left it" {
+  expect partway(straight_line(dusty_room(), 96), 0) == dusty_room().tiles
+}
+
+test "an approach that's half a bar longer changes who arrives first" {
+  direct = straight_line(dusty_room(), 128)
+  var longer = Line(dusty_room())
+  wander(edit longer, 90, 12)
+  wander(edit longer, 270, 12)
+  wander(edit longer, 0, 128)
+  expect longer.tip() == direct.tip()
+
+  (one, other) = (at_end(direct), at_end(longer))
+  var swapped = 0
+  for index in 0..187 {
+    if index % 17 < 5 or one[index] == :dusty { continue }
+    expect (one[index] == :muddy) != (other[index] == :muddy)
+    swapped += 1
+  }
+
+  expect swapped > 30
+}
+
+// A plain model of one tile, which does its own geometry and just notes when each partner came.
+fn model(points: [Point], column: Int, row: Int) -> Tile {
+  var brooms = List<Int>(), mops = List<Int>()
+  for step, hands in points {
+    angle = F64(step % 48) * tau / 48.0
+    (dx, dy) = ((1300.0 * angle.sin()).round(), (-1300.0 * angle.cos()).round())
+    if is_over(F64(hands.x) + dx, F64(hands.y) + dy, column, row) { brooms.push(step) }
+    if is_over(F64(hands.x) - dx, F64(hands.y) - dy, column, row) { mops.push(step) }
+  }
+
+  match (brooms.first(), mops.first()) {
+    (none, none) => :dusty
+    (some(_), none) => :swept
+    (none, some(_)) => :muddy
+    (some(broom), some(mop)) => if broom < mop { :shining } else { :muddy }
+  }
+}
+
+fn is_over(x: F64, y: F64, column: Int, row: Int) -> Bool {
+  dx = x - x.clamp(F64(column * 1000), F64(column * 1000 + 1000))
+  dy = y - y.clamp(F64(row * 1000), F64(row * 1000 + 1000))
+  dx * dx + dy * dy < 300.0 * 300.0
+}
+
+test "any dance leaves the floor that a plain model gives" (legs: [(u8, u8); 6]) {
+  var line = Line(dusty_room())
+  for (heading, steps) in legs { wander(edit line, Int(heading) * 7, steps % 40) }
+
+  expect at_end(line) == List.filled_by(187, index => model(line.points, index % 17, index / 17))
+}
