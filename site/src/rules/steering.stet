@@ -1,0 +1,73 @@
+// Turns the movements of a pointer into steps. This only proposes them, and the line decides.
+import math { tau }
+import ./couple { stride }
+import ./grid { Point }
+import ./line { Line }
+
+// The tip trails this far behind a drag, so that the shaking of a slow hand adds no distance.
+const slack = 400
+
+// A quick drag is reported in a few long moves, which are followed in pieces of this length.
+const piece_length = 20
+
+// A step that's blocked may swerve by a multiple of this angle, to slide along what's in the way.
+const swerve_angle = tau / 90.0
+const max_swerves = 21
+
+// Leads the line to a place that was pressed, unless the press just takes hold of its tip.
+pub fn press(edit line: Line, pointer: Point) {
+  if not is_within(line.tip(), pointer, slack) { approach(edit line, pointer, stride / 2) }
+}
+
+// Follows a pointer that has moved. Going back along the line rubs it out.
+pub fn drag(edit line: Line, from: Point, to: Point) {
+  pieces = from.distance_squared(to).isqrt() / piece_length + 1
+  for piece in 1..=pieces {
+    pointer = Point {
+      x: from.x + (to.x - from.x) * piece / pieces,
+      y: from.y + (to.y - from.y) * piece / pieces,
+    }
+
+    while is_retracing(line, pointer) { line.rub_out(1) }
+    approach(edit line, pointer, slack)
+  }
+}
+
+fn is_retracing(line: Line, pointer: Point) -> Bool {
+  if line.steps() == 0 or not is_within(line.tip(), pointer, slack) { return false }
+  line.points[line.steps() - 1].distance_squared(pointer) < line.tip().distance_squared(pointer)
+}
+
+fn approach(edit line: Line, target: Point, gap: Int) {
+  while not is_within(line.tip(), target, gap) {
+    if not step_toward(edit line, target) { return }
+  }
+}
+
+// Returns false if no step that's allowed would come any nearer.
+pub fn step_toward(edit line: Line, target: Point) -> Bool {
+  if line.steps_left() == 0 { return false }
+  tip = line.tip()
+  heading = F64(target.y - tip.y).atan2(F64(target.x - tip.x))
+  for swerves in 0..=max_swerves {
+    for side in [1, -1] {
+      next = stride_from(tip, heading + F64(side * swerves) * swerve_angle)
+      is_nearer = next.distance_squared(target) < tip.distance_squared(target)
+      if is_nearer and line.step_to(next) { return true }
+    }
+  }
+
+  false
+}
+
+fn stride_from(from: Point, heading: F64) -> Point {
+  Point { x: from.x + share_of_stride(heading.cos()), y: from.y + share_of_stride(heading.sin()) }
+}
+
+fn share_of_stride(share: F64) -> Int {
+  (share * F64(stride)).round().to_int_clamped(-stride, stride)
+}
+
+fn is_within(one: Point, other: Point, distance: Int) -> Bool {
+  one.distance_squared(other) <= distance * distance
+}
