@@ -1,0 +1,37 @@
+// What a player does and sees, for the page's tests. Places are in tiles from the far left corner.
+import test_tabs { BrowserTab, TestColor, css, open_tab, wait }
+
+pub fn canvas() -> Text { css("#floor") }
+
+pub fn open_game(address: Str = "/") -> BrowserTab {
+  tab = open_tab(address)
+  tab.set_frame_rate(10)
+  tab
+}
+
+// The picture is 18 tiles wide, with half a tile to the left of the floor and 2.5 above it.
+pub fn pixel(tab: BrowserTab, x: F64, y: F64) -> (F64, F64) {
+  scale = tab.bounding_box(canvas()).width / 18.0
+  ((x + 0.5) * scale, (y + 2.5) * scale)
+}
+
+pub fn color_at(tab: BrowserTab, x: F64, y: F64) -> TestColor {
+  (left, top) = pixel(tab, x, y)
+  tab.color_at(canvas(), left, top)
+}
+
+// Reads a row of tiles by their colors: `#` is gray dust, `*` is a golden shine, `s` is swept
+// green, `m` is brown mud, and `.` is the blue of a tile that never had dust on it.
+pub fn row_shown(tab: BrowserTab, row: Int) -> Text {
+  wait(200ms)
+  List
+    .filled_by(17, column => mark_for(color_at(tab, F64(column) + 0.88, F64(row) + 0.88)))
+    .join("")
+}
+
+fn mark_for(color: TestColor) -> Text {
+  if color.r > color.b + 100 { return "*" }
+  if color.r > color.b + 10 and color.r < 135 { return "m" }
+  if color.r > 100 { return "#" }
+  if color.g > color.b - 18 { "s" } else { "." }
+}
