@@ -35,3 +35,10 @@ fn mark_for(color: TestColor) -> Text {
   if color.r > 100 { return "#" }
   if color.g > color.b - 18 { "s" } else { "." }
 }
+
+// Who stands here, going by the straw or the white strings.
+pub fn partner_shown(tab: BrowserTab, x: F64, y: F64) -> Text {
+  color = color_at(tab, x, y)
+  if color.r > 200 and color.b < 130 { return "broom" }
+  if color.r > 170 and color.b > 220 { "mop" } else { "nobody" }
+}

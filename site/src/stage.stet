@@ -1,6 +1,8 @@
 // The canvas on which the line is drawn and danced.
 import browser
 import ./paint/backdrop { Backdrop }
+import ./paint/scene
+import ./rules/line { Line }
 import ./rules/rooms
 
 // More pixels than this cost a phone its frame rate, and look no sharper.
@@ -17,12 +19,13 @@ pub view Stage() {
 
 fn animate(canvas: HTMLCanvasElement) {
   pen = canvas.get_context("2d") else return
-  var scenery = Backdrop()
+  var scenery = Backdrop(), seconds = 0.0
   backdrop.fit(pen, pixels_across(canvas))
   loop {
     if canvas.width != pixels_across(canvas) { backdrop.fit(pen, pixels_across(canvas)) }
     scenery.paint(pen, rooms.all[0].plan.tiles, rooms.all[0].plan.tiles)
-    _ = await Window.next_frame()
+    scene.paint_drawing(pen, Line(rooms.all[0].plan), seconds)
+    seconds = (await Window.next_frame()) / 1000.0
   }
 }
 
