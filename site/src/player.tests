@@ -21,12 +21,16 @@ pub fn color_at(tab: BrowserTab, x: F64, y: F64) -> TestColor {
 }
 
 // Reads a row of tiles by their colors: `#` is gray dust, `*` is a golden shine, `s` is swept
-// green, `m` is brown mud, and `.` is the blue of a tile that never had dust on it.
-pub fn row_shown(tab: BrowserTab, row: Int) -> Text {
+// green, `m` is brown mud, and `.` is the blue of a tile that never had dust on it. By default it
+// leaves out the ends of the row, where the couple may be standing in the way.
+pub fn row_shown(tab: BrowserTab, row: Int, from: Int = 5, to: Int = 13) -> Text {
   wait(200ms)
-  List
-    .filled_by(17, column => mark_for(color_at(tab, F64(column) + 0.88, F64(row) + 0.88)))
-    .join("")
+  var marks = ""
+  for column in from..=to {
+    marks += mark_for(color_at(tab, F64(column) + 0.88, F64(row) + 0.88))
+  }
+
+  marks
 }
 
 fn mark_for(color: TestColor) -> Text {

@@ -18,10 +18,10 @@ pub const head_radius = 300
 type Arm { x: i16, y: i16 }
   where (arm_length - 1) * (arm_length - 1) < x * x + y * y < (arm_length + 1) * (arm_length + 1)
 
-// The broom begins each bar on the far side of the hands, and goes round clockwise.
+// The broom begins each bar to the right of the hands, and goes round clockwise.
 const arms: List<Arm> = List.filled_by(steps_per_bar, step => {
   angle = tau * F64(step) / F64(steps_per_bar)
-  Arm { x: share_of_arm(angle.sin()), y: share_of_arm(-angle.cos()) }
+  Arm { x: share_of_arm(angle.cos()), y: share_of_arm(angle.sin()) }
 })
 
 fn share_of_arm(share: F64) -> i16 {

@@ -1,17 +1,17 @@
 const middle = Point { x: 8500, y: 5500 }
 
-test "the broom goes once round the hands in a bar, clockwise from the far side" {
-  expect Couple(middle, 0).broom == Point { x: 8500, y: 4200 }
-  expect Couple(middle, 12).broom == Point { x: 9800, y: 5500 }
-  expect Couple(middle, 24).broom == Point { x: 8500, y: 6800 }
-  expect Couple(middle, 36).broom == Point { x: 7200, y: 5500 }
+test "the broom goes once round the hands in a bar, clockwise from the right" {
+  expect Couple(middle, 0).broom == Point { x: 9800, y: 5500 }
+  expect Couple(middle, 12).broom == Point { x: 8500, y: 6800 }
+  expect Couple(middle, 24).broom == Point { x: 7200, y: 5500 }
+  expect Couple(middle, 36).broom == Point { x: 8500, y: 4200 }
   expect Couple(middle, 48) == Couple(middle, 0)
 }
 
 test "every step turns the couple by the same angle" {
   step = each(0..48)
   broom = Couple(middle, step).broom
-  degrees = F64(broom.x - middle.x).atan2(F64(middle.y - broom.y)) * 360.0 / tau
+  degrees = F64(broom.y - middle.y).atan2(F64(broom.x - middle.x)) * 360.0 / tau
   expected = 7.5 * F64(if step > 24 { step - 48 } else { step })
   expect (degrees - expected).abs() < 0.05
 }
@@ -22,7 +22,7 @@ test "half a bar later, the partners have changed places" (steps: u16) {
 
 test "a partner touches the tiles under its head, and no others" {
   // The broom is 200 into row 4 and so overhangs row 3, and the mop mirrors it.
-  couple = Couple(middle, 0)
+  couple = Couple(middle, 36)
   tile = each(0..grid.tile_count)
   expected: Partner? = match (tile % 17, tile / 17) {
     (8, 3) | (8, 4) => :broom

@@ -39,7 +39,7 @@ fn model(points: [Point], column: Int, row: Int) -> Tile {
   var brooms = List<Int>(), mops = List<Int>()
   for step, hands in points {
     angle = F64(step % 48) * tau / 48.0
-    (dx, dy) = ((1300.0 * angle.sin()).round(), (-1300.0 * angle.cos()).round())
+    (dx, dy) = ((1300.0 * angle.cos()).round(), (1300.0 * angle.sin()).round())
     if is_over(F64(hands.x) + dx, F64(hands.y) + dy, column, row) { brooms.push(step) }
     if is_over(F64(hands.x) - dx, F64(hands.y) - dy, column, row) { mops.push(step) }
   }

@@ -20,7 +20,7 @@ pub const all: List<Room> = [
         . . . . . . . . . . . . . . . . .
         . . . . . . . . . . . . . . . . .
         . . . . . . . . . . . . . . . . .
-        . . . . # . . . . # . . . . # . .
+        . . . . . . . # # . . . # # . . .
         . . S . . . . . . . . . . . . . .
         . . . . . . . . . . . . . . . . .
         . . . . . . . . . . . . . . . . .
@@ -30,7 +30,7 @@ pub const all: List<Room> = [
         """,
       bars: 4,
     ),
-    hint: [(153, 55)],
+    hint: [(150, 55)],
   },
   Room {
     id: "long-way",
@@ -43,7 +43,7 @@ pub const all: List<Room> = [
         . . . . . . . . . . . . . . . . .
         . . . . . . . . . . . . . . . . .
         . . . . . . . . . . . . . . . . .
-        . . . . . . . . . . # # # . . . .
+        . . . . . . . . . # # # . . . . .
         . . S . . . . . . . . . . . . . .
         . . . . . . . . . . . . . . . . .
         . . . . . . . . . . . . . . . . .
@@ -53,7 +53,7 @@ pub const all: List<Room> = [
         """,
       bars: 5,
     ),
-    hint: [(25, 58), (55, 92), (75, 55), (145, 55)],
+    hint: [(30, 77), (56, 77), (72, 55), (145, 55)],
   },
   Room {
     id: "sugar",
@@ -76,7 +76,7 @@ pub const all: List<Room> = [
         """,
       bars: 9,
     ),
-    hint: [(49, 78), (43, 20), (89, 36), (48, 85), (78, 98), (126, 27)],
+    hint: [(50, 48), (74, 87), (111, 74), (113, 17), (85, 20), (58, 74)],
   },
   Room {
     id: "rug",
@@ -99,7 +99,7 @@ pub const all: List<Room> = [
         """,
       bars: 8,
     ),
-    hint: [(33, 31), (64, 45), (70, 59), (70, 83), (123, 80), (122, 42), (80, 37), (62, 30)],
+    hint: [(69, 42), (69, 88), (124, 75), (126, 51), (105, 39), (77, 36)],
   },
   Room {
     id: "cake",
@@ -123,7 +123,7 @@ pub const all: List<Room> = [
       bars: 11,
     ),
     hint: [
-      (61, 62), (57, 27), (31, 36), (26, 90), (136, 92), (148, 61), (117, 43), (106, 14), (70, 21),
+      (21, 43), (39, 17), (59, 34), (20, 94), (142, 90), (148, 62), (117, 46), (107, 15), (47, 21),
     ],
   },
   Room {
@@ -147,7 +147,7 @@ pub const all: List<Room> = [
         """,
       bars: 12,
     ),
-    hint: [(82, 84), (69, 92), (14, 93), (22, 1), (171, 53), (124, 109), (89, 31), (156, 23)],
+    hint: [(24, 108), (13, 32), (43, 9), (84, 68), (122, 14), (153, 26), (152, 82), (132, 94)],
   },
   Room {
     id: "two-tables",
@@ -168,12 +168,9 @@ pub const all: List<Room> = [
         . . . . . . . . . . . . . . . . .
         . . . . . . . . . . . . . . . . .
         """,
-      bars: 13,
+      bars: 12,
     ),
-    hint: [
-      (75, 103), (23, 61), (13, 92), (58, 91), (85, 88), (154, 76), (130, 27), (95, 15), (24, 21),
-      (18, 68),
-    ],
+    hint: [(90, 91), (152, 79), (126, 15), (74, 19), (71, 16), (25, 29), (22, 78), (104, 93)],
   },
   Room {
     id: "last-waltz",
@@ -196,7 +193,8 @@ pub const all: List<Room> = [
       bars: 11,
     ),
     hint: [
-      (100, 96), (116, 68), (75, 55), (98, 21), (128, 63), (99, 93), (62, 48), (74, 28), (111, 39),
+      (40, 71), (55, 60), (79, 66), (83, 36), (109, 36), (142, 69), (99, 86), (33, 78), (58, 32),
+      (101, 47), (126, 58),
     ],
   },
   Room {
