@@ -46,3 +46,21 @@ pub fn partner_shown(tab: BrowserTab, x: F64, y: F64) -> Text {
   if color.r > 200 and color.b < 130 { return "broom" }
   if color.r > 170 and color.b > 220 { "mop" } else { "nobody" }
 }
+
+pub fn move_to(tab: BrowserTab, x: F64, y: F64) {
+  (left, top) = pixel(tab, x, y)
+  tab.point_at(canvas(), left, top)
+}
+
+// Presses at the first place, drags through the others, and lets go.
+pub fn draw(tab: BrowserTab, places: [(F64, F64)]) {
+  for i, (x, y) in places {
+    move_to(tab, x, y)
+    if i == 0 { tab.pointer_down() }
+  }
+
+  tab.pointer_up()
+}
+
+pub fn tally(tab: BrowserTab) -> Text { tab.texts(css(".tally li")).join(", ") }
+pub fn music(tab: BrowserTab) -> Text { tab.texts(css(".music p")).join("") }

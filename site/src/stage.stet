@@ -1,9 +1,10 @@
 // The canvas on which the line is drawn and danced.
 import browser
+import ./draft
 import ./paint/backdrop { Backdrop }
+import ./paint/frame
 import ./paint/scene
-import ./rules/line { Line }
-import ./rules/rooms
+import ./rules/grid { Point }
 
 // More pixels than this cost a phone its frame rate, and look no sharper.
 const max_pixel_ratio = 2.5
@@ -13,9 +14,15 @@ pub view Stage() {
     id="floor"
     role="img"
     aria-label="The dance floor"
+    on.pointerdown={if event.button == 0 { draft.press(event.id, point_of(event)) }}
+    on.pointermove={draft.drag(event.id, point_of(event))}
+    on.pointerup={draft.lift(event.id)}
+    on.pointercancel={draft.lift(event.id)}
     on.mount={await animate(element)}
   ></canvas>
 }
+
+fn point_of(event: PointerEvent) -> Point { frame.point_under(event.x, event.y, event.width) }
 
 fn animate(canvas: HTMLCanvasElement) {
   pen = canvas.get_context("2d") else return
@@ -23,8 +30,8 @@ fn animate(canvas: HTMLCanvasElement) {
   backdrop.fit(pen, pixels_across(canvas))
   loop {
     if canvas.width != pixels_across(canvas) { backdrop.fit(pen, pixels_across(canvas)) }
-    scenery.paint(pen, rooms.all[0].plan.tiles, rooms.all[0].plan.tiles)
-    scene.paint_drawing(pen, Line(rooms.all[0].plan), seconds)
+    scenery.paint(pen, draft.path.plan.tiles, draft.path.plan.tiles)
+    scene.paint_drawing(pen, draft.path, draft.forecast, seconds)
     seconds = (await Window.next_frame()) / 1000.0
   }
 }

@@ -1,0 +1,64 @@
+import test_tabs { wait }
+import ./player { canvas, color_at, draw, move_to, music, open_game, partner_shown, pixel, tally }
+
+with test_tabs
+
+test "a drag uses up music, and foretells what the dance will do" {
+  tab = open_game()
+  expect music(tab) == "4 bars of music left"
+  expect tally(tab) == "0 shining, 0 swept, 0 muddy, 4 dusty"
+
+  // The line trails the pointer, so it's 6.9 tiles long. That leaves 123 of the 192 steps.
+  draw(tab, [(2.5, 5.5), (9.75, 5.5)])
+  expect music(tab) == "2 bars and 1 beat of music left"
+  expect tally(tab) == "2 shining, 0 swept, 0 muddy, 2 dusty"
+}
+
+test "the couple turn by the line's length, however quickly it's drawn" {
+  tab = open_game()
+  moves = each(1, 20)
+  move_to(tab, 2.5, 5.5)
+  tab.pointer_down()
+  for move in 1..=moves {
+    move_to(tab, 2.5 + 7.55 * F64(move) / F64(moves), 5.5)
+    wait(200ms)
+  }
+
+  // After a bar and a half, they've changed sides.
+  expect partner_shown(tab, 8.4, 5.5) == "broom" and partner_shown(tab, 11.0, 5.5) == "mop"
+}
+
+test "each partner's track and each tile's mark has its own color" {
+  tab = open_game()
+  draw(tab, [(11.0, 5.5)])
+  wait(200ms)
+
+  // These are where the broom is after 60 steps, and the mop after 64.
+  (near, far) = (color_at(tab, 8.5, 6.8), color_at(tab, 9.55, 4.37))
+  expect near.r > near.b + 80 and far.b > far.r + 80
+  (marked, unmarked) = (color_at(tab, 7.65, 4.65), color_at(tab, 13.65, 4.65))
+  expect (marked.r, marked.g, marked.b) == (240, 184, 63) and unmarked.b > 120
+}
+
+test "a pointer that isn't pressed draws nothing" {
+  tab = open_game()
+  draw(tab, [(7.3, 5.5)])
+  move_to(tab, 14.0, 8.0)
+  tab.right_click(canvas())
+  expect music(tab) == "3 bars of music left"
+}
+
+test "a second finger is ignored, and an interrupted touch keeps its line" {
+  tab = open_game()
+  (x, y) = pixel(tab, 7.3, 5.5)
+  (further, _) = pixel(tab, 12.1, 5.5)
+  tab.finger_down(canvas(), x, y)
+  tab.finger_down(canvas(), further, y, finger: 2)
+  tab.finger_move(canvas(), further, y + 100.0, finger: 2)
+  tab.cancel_touch()
+  expect music(tab) == "3 bars of music left"
+
+  tab.finger_down(canvas(), further, y)
+  tab.finger_up()
+  expect music(tab) == "2 bars of music left"
+}

@@ -1,0 +1,38 @@
+.panel {
+  grid-area: panel;
+  display: flex;
+  flex-direction: column;
+  gap: 14px;
+}
+
+h2 {
+  font-size: 1.3rem;
+  font-weight: 600;
+}
+
+.advice {
+  min-height: 4.05em;
+  margin-top: 2px;
+  color: var(--muted-foreground);
+  font-size: 1rem;
+  line-height: 1.35;
+}
+
+.music p { margin: 0 0 4px }
+
+.bars {
+  display: flex;
+  gap: 3px;
+}
+
+.bars > div {
+  flex: 1;
+  overflow: hidden;
+  border-radius: 3px;
+  background: var(--border);
+}
+
+.bars > div > div {
+  height: 7px;
+  background: var(--foreground);
+}

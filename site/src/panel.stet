@@ -1,0 +1,50 @@
+// What's beside the floor: the room's advice, the count of its tiles, and the buttons.
+import ./draft
+import ./rules/couple
+import ./rules/rooms
+import ./rules/score
+import ./tally { Tally }
+
+pub view Panel() {
+  <section class="panel">
+    <hgroup>
+      <h2>{rooms.all[0].title}</h2>
+      <p class="advice">{rooms.all[0].advice}</p>
+    </hgroup>
+    <MusicLeft/>
+    <Tally
+      title="If they dance this line"
+      result={score.of_floor(draft.path.plan.tiles, draft.forecast)}
+    />
+  </section>
+}
+
+view MusicLeft() {
+  live steps = draft.path.steps_left()
+
+  <div class="music">
+    <p>{describe_music(@steps)}</p>
+    <div class="bars" aria-hidden="true">
+      for bar in 0..Int(draft.path.plan.bars) {
+        left = (@steps - bar * couple.steps_per_bar).clamp(0, couple.steps_per_bar)
+        <div><div style.width="{100 * left / couple.steps_per_bar}%"></div></div>
+      }
+    </div>
+  </div>
+}
+
+fn describe_music(steps: Int) -> Text {
+  bars = steps / couple.steps_per_bar
+  beats = steps % couple.steps_per_bar / couple.steps_per_beat
+  match (bars, beats) {
+    (0, 0) => if steps == 0 { "The music has run out" } else { "Less than a beat of music left" }
+    (0, _) => "{beats.with_noun("beat")} of music left"
+    (_, 0) => "{bars.with_noun("bar")} of music left"
+    else => "{bars.with_noun("bar")} and {beats.with_noun("beat")} of music left"
+  }
+}
+
+expect describe_music(0) == "The music has run out"
+expect describe_music(15) == "Less than a beat of music left"
+expect describe_music(47) == "2 beats of music left"
+expect describe_music(112) == "2 bars and 1 beat of music left"
