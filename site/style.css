@@ -13,7 +13,9 @@
   --popover: #221a30;
   --muted-foreground: #b9adc6;
   --border: #43365a;
-  --accent: #33284a;
+  --accent: #3d3058;
+  --secondary: #30264a;
+  --muted: #30264a;
   --primary: #f0b83f;
   --primary-foreground: #261a05;
 }

@@ -30,5 +30,7 @@ pub fn drag(pointer_id: Int, pointer: Point) {
 }
 
 pub fn lift(pointer_id: Int) {
-  if @stroke?.pointer_id == pointer_id { @stroke = none }
+  if @stroke?.pointer_id == pointer_id { let_go() }
 }
+
+pub fn let_go() { @stroke = none }

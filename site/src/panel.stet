@@ -1,21 +1,33 @@
 // What's beside the floor: the room's advice, the count of its tiles, and the buttons.
+import ./controls { Controls }
 import ./draft
+import ./game
 import ./rules/couple
 import ./rules/rooms
 import ./rules/score
 import ./tally { Tally }
+import ./verdict { Verdict }
 
 pub view Panel() {
+  before = draft.path.plan.tiles
+
   <section class="panel">
     <hgroup>
       <h2>{rooms.all[0].title}</h2>
       <p class="advice">{rooms.all[0].advice}</p>
     </hgroup>
-    <MusicLeft/>
-    <Tally
-      title="If they dance this line"
-      result={score.of_floor(draft.path.plan.tiles, draft.forecast)}
-    />
+    match game.phase {
+      :drawing => {
+        <MusicLeft/>
+        <Tally title="If they dance this line" result={score.of_floor(before, draft.forecast)}/>
+      }
+      :dancing => {
+        <MusicLeft/>
+        <Tally title="One, two, three…" result={score.of_floor(before, game.tiles)}/>
+      }
+      :finished => <Verdict result={score.of_dance(draft.path)}/>
+    }
+    <Controls/>
   </section>
 }
 

@@ -26,18 +26,23 @@ pub fn color_at(tab: BrowserTab, x: F64, y: F64) -> TestColor {
 pub fn row_shown(tab: BrowserTab, row: Int, from: Int = 5, to: Int = 13) -> Text {
   wait(200ms)
   var marks = ""
-  for column in from..=to {
-    marks += mark_for(color_at(tab, F64(column) + 0.88, F64(row) + 0.88))
-  }
+  for column in from..=to { marks += tile_shown(tab, F64(column), F64(row)) }
 
   marks
+}
+
+// A track may lie over one corner of a tile, so three of them vote.
+fn tile_shown(tab: BrowserTab, x: F64, y: F64) -> Text {
+  first = mark_for(color_at(tab, x + 0.88, y + 0.88))
+  if first == mark_for(color_at(tab, x + 0.12, y + 0.88)) { return first }
+  mark_for(color_at(tab, x + 0.12, y + 0.12))
 }
 
 fn mark_for(color: TestColor) -> Text {
   if color.r > color.b + 100 { return "*" }
   if color.r > color.b + 10 and color.r < 135 { return "m" }
   if color.r > 100 { return "#" }
-  if color.g > color.b - 18 { "s" } else { "." }
+  if color.g > color.r + 30 and color.g > color.b - 18 { "s" } else { "." }
 }
 
 // Who stands here, going by the straw or the white strings.

@@ -1,6 +1,7 @@
 // The canvas on which the line is drawn and danced.
 import browser
 import ./draft
+import ./game
 import ./paint/backdrop { Backdrop }
 import ./paint/frame
 import ./paint/scene
@@ -14,7 +15,9 @@ pub view Stage() {
     id="floor"
     role="img"
     aria-label="The dance floor"
-    on.pointerdown={if event.button == 0 { draft.press(event.id, point_of(event)) }}
+    on.pointerdown={
+      if event.button == 0 and game.phase == :drawing { draft.press(event.id, point_of(event)) }
+    }
     on.pointermove={draft.drag(event.id, point_of(event))}
     on.pointerup={draft.lift(event.id)}
     on.pointercancel={draft.lift(event.id)}
@@ -30,8 +33,13 @@ fn animate(canvas: HTMLCanvasElement) {
   backdrop.fit(pen, pixels_across(canvas))
   loop {
     if canvas.width != pixels_across(canvas) { backdrop.fit(pen, pixels_across(canvas)) }
-    scenery.paint(pen, draft.path.plan.tiles, draft.path.plan.tiles)
-    scene.paint_drawing(pen, draft.path, draft.forecast, seconds)
+    scenery.paint(pen, draft.path.plan.tiles, game.tiles)
+    match game.phase {
+      :drawing => scene.paint_drawing(pen, draft.path, draft.forecast, seconds)
+      :dancing => scene.paint_dancing(pen, draft.path, game.danced)
+      :finished => scene.paint_finished(pen, draft.path, seconds)
+    }
+
     seconds = (await Window.next_frame()) / 1000.0
   }
 }

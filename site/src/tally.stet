@@ -3,7 +3,7 @@ import icons { Icon }
 import ./rules/score { Score }
 import ./rules/tile { Tile }
 
-const kinds: List<Tile> = [:shining, :swept, :muddy, :dusty]
+pub const kinds: List<Tile> = [:shining, :swept, :muddy, :dusty]
 
 pub view Tally(title: Str, result: Score) {
   <div class="tally">

@@ -21,7 +21,7 @@ pub fn paint(pen: Pen, index: Int, tile: Tile, counts: Bool) {
       :muddy => paint_mud(pen, index)
     }
 
-    if is_dark { box(pen, "rgb(23 26 51 / 0.17)", -0.49, -0.49, 0.98, 0.98) }
+    if is_dark and tile != :shining { box(pen, "rgb(23 26 51 / 0.17)", -0.49, -0.49, 0.98, 0.98) }
   })
 }
 

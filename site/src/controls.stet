@@ -1,0 +1,28 @@
+// The buttons, which change as a dance is drawn, danced and judged.
+import icons { Icon }
+import ./draft
+import ./game
+
+pub view Controls() {
+  <div class="controls">
+    // This stays one button in every phase, so that it keeps the keyboard's focus. A double
+    // click would go on twice, so its second half is ignored.
+    <button
+      class="primary main"
+      disabled={draft.path.steps() == 0}
+      on.click={if event.click_count < 2 { game.go_on() }}
+    >
+      match game.phase {
+        :drawing => { <Icon name={icons.music}/>"Dance" }
+        :dancing => { <Icon name={icons.skip_forward}/>"Skip to the end" }
+        :finished => { <Icon name={icons.pencil}/>"Change the line" }
+      }
+    </button>
+    if game.phase == :dancing {
+      <button on.click={game.return_to_drawing()}><Icon name={icons.square}/>"Stop"</button>
+    }
+    if game.phase == :finished {
+      <button on.click={game.dance()}><Icon name={icons.play}/>"Watch again"</button>
+    }
+  </div>
+}
