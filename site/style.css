@@ -17,6 +17,7 @@
   --secondary: #30264a;
   --muted: #30264a;
   --primary: #f0b83f;
+  --primary-hover: #ffcf66;
   --primary-foreground: #261a05;
 }
 

@@ -1,9 +1,10 @@
 // A game in which a mop and a broom waltz along the line that the player draws.
+import ./keys
 import ./panel { Panel }
 import ./stage { Stage }
 
 view Page() {
-  <main class="dark">
+  <main class="dark" on.keydown={keys.press(event)}>
     <header><h1><small>"Waltz of "</small>"Mop "<em>"and"</em>" Broom"</h1></header>
     <div class="ballroom"><Stage/></div>
     <Panel/>

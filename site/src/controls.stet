@@ -4,12 +4,14 @@ import ./draft
 import ./game
 
 pub view Controls() {
+  live is_blank = draft.path.steps() == 0
+
   <div class="controls">
     // This stays one button in every phase, so that it keeps the keyboard's focus. A double
     // click would go on twice, so its second half is ignored.
     <button
       class="primary main"
-      disabled={draft.path.steps() == 0}
+      disabled={@is_blank}
       on.click={if event.click_count < 2 { game.go_on() }}
     >
       match game.phase {
@@ -18,6 +20,17 @@ pub view Controls() {
         :finished => { <Icon name={icons.pencil}/>"Change the line" }
       }
     </button>
+    if game.phase == :drawing {
+      <button disabled={not draft.can_undo} on.click={draft.undo_change()}>
+        <Icon name={icons.undo_2}/>"Undo"
+      </button>
+      <button disabled={@is_blank} on.click={draft.rub_out()}>
+        <Icon name={icons.eraser}/>"Rub out"
+      </button>
+      <button disabled={@is_blank} on.click={draft.clear()}>
+        <Icon name={icons.rotate_ccw}/>"Clear"
+      </button>
+    }
     if game.phase == :dancing {
       <button on.click={game.return_to_drawing()}><Icon name={icons.square}/>"Stop"</button>
     }

@@ -62,3 +62,54 @@ test "a second finger is ignored, and an interrupted touch keeps its line" {
   tab.finger_up()
   expect music(tab) == "2 bars of music left"
 }
+
+test "Undo takes back one whole stroke, or a Clear" {
+  tab = open_game()
+  draw(tab, [(2.6, 5.5)])
+  expect tab.is_disabled("Undo") and tab.is_disabled("Clear") and tab.is_disabled("Rub out")
+  draw(tab, [(7.3, 5.5)])
+  draw(tab, [(7.3, 5.5), (9.0, 5.5), (12.45, 5.5)])
+  tab.click("Clear")
+  expect music(tab) == "4 bars of music left"
+  tab.click("Undo")
+  expect music(tab) == "2 bars of music left"
+  tab.click("Undo")
+  expect music(tab) == "3 bars of music left"
+  tab.press("ctrl+shift+z")
+  expect music(tab) == "2 bars of music left"
+}
+
+test "Undo in the middle of a drag takes it back, and ends it" {
+  tab = open_game()
+  move_to(tab, 7.3, 5.5)
+  tab.pointer_down()
+  tab.press("ctrl+z")
+  move_to(tab, 12.0, 5.5)
+  tab.pointer_up()
+  expect music(tab) == "4 bars of music left" and tab.is_disabled("Undo")
+}
+
+test "a dance that starts in the middle of a drag ends the drag" {
+  tab = open_game()
+  move_to(tab, 7.3, 5.5)
+  tab.pointer_down()
+  tab.press("d")
+  move_to(tab, 12.0, 5.5)
+  for key in ["right", "backspace", "c", "ctrl+z"] { tab.press(key) }
+  tab.pointer_up()
+  tab.click("Stop")
+  expect music(tab) == "3 bars of music left"
+}
+
+test "the arrow keys draw, and four presses make a beat" {
+  tab = open_game()
+  for key in ["right", "down", "right", "up", "up", "left"] {
+    for _ in 0..4 { tab.press(key) }
+  }
+
+  wait(200ms)
+  expect music(tab) == "2 bars of music left" and partner_shown(tab, 5.4, 3.9) == "broom"
+  for _ in 0..3 { tab.press("backspace") }
+  tab.click("Rub out")
+  expect music(tab) == "2 bars and 1 beat of music left"
+}

@@ -1,0 +1,41 @@
+// The keyboard, with which the whole game can be played.
+import widgets/shortcuts { Command }
+import ./draft
+import ./game
+
+pub type Action = step(across: Int, down: Int) | rub_out | undo | redo | clear | go_on
+
+pub const drawing_commands: List<Command<Action>> = [
+  Command { id: :step(-1, 0), label: "Draw left", keys: "left" },
+  Command { id: :step(1, 0), label: "Draw right", keys: "right" },
+  Command { id: :step(0, -1), label: "Draw up", keys: "up" },
+  Command { id: :step(0, 1), label: "Draw down", keys: "down" },
+  Command { id: :rub_out, label: "Rub out a little", keys: "backspace" },
+  Command { id: :clear, label: "Clear the line", keys: "c" },
+  Command { id: :undo, label: "Undo", keys: "mod+z" },
+  Command { id: :redo, label: "Redo", keys: "mod+shift+z" },
+]
+
+pub const other_commands: List<Command<Action>> = [
+  Command { id: :go_on, label: "Dance, or skip on", keys: "d" },
+]
+
+var listener = shortcuts.Listener()
+
+live commands = if game.phase == :drawing {
+  drawing_commands + other_commands
+} else {
+  other_commands
+}
+
+pub fn press(event: KeyEvent) {
+  chosen = @listener.press(event, @commands) else return
+  match chosen {
+    :step(across, down) => draft.nudge(across, down)
+    :rub_out => draft.rub_out()
+    :undo => draft.undo_change()
+    :redo => draft.redo_change()
+    :clear => draft.clear()
+    :go_on => if not event.repeat { game.go_on() }
+  }
+}
