@@ -1,4 +1,5 @@
 // A game in which a mop and a broom waltz along the line that the player draws.
+import ./dance_card { DanceCard }
 import ./keys
 import ./panel { Panel }
 import ./stage { Stage }
@@ -6,7 +7,7 @@ import ./stage { Stage }
 view Page() {
   <main class="dark" on.keydown={keys.press(event)}>
     <header><h1><small>"Waltz of "</small>"Mop "<em>"and"</em>" Broom"</h1></header>
-    <div class="ballroom"><Stage/></div>
+    <div class="ballroom"><Stage/><DanceCard/></div>
     <Panel/>
   </main>
 }

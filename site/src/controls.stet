@@ -17,6 +17,7 @@ pub view Controls() {
       match game.phase {
         :drawing => { <Icon name={icons.music}/>"Dance" }
         :dancing => { <Icon name={icons.skip_forward}/>"Skip to the end" }
+        :finished if game.is_won => { <Icon name={icons.arrow_right}/>"Next room" }
         :finished => { <Icon name={icons.pencil}/>"Change the line" }
       }
     </button>
@@ -33,6 +34,11 @@ pub view Controls() {
     }
     if game.phase == :dancing {
       <button on.click={game.return_to_drawing()}><Icon name={icons.square}/>"Stop"</button>
+    }
+    if game.is_won {
+      <button on.click={game.return_to_drawing()}>
+        <Icon name={icons.pencil}/>"Change the line"
+      </button>
     }
     if game.phase == :finished {
       <button on.click={game.dance()}><Icon name={icons.play}/>"Watch again"</button>

@@ -18,8 +18,14 @@ var history = undo.History<Line>.new(max_steps: 200)
 
 pub live can_undo = @history.can_undo()
 
-// What the floor will look like once the line has been danced.
-pub live forecast = floor.at_end(@path)
+// What the floor will look like once the line has been danced. With no line, there's no dance.
+pub live forecast = if @path.steps() == 0 { @path.plan.tiles } else { floor.at_end(@path) }
+
+pub fn begin(line: Line) {
+  @stroke = none
+  @history.clear()
+  @path = line
+}
 
 // A second finger is ignored until the first has lifted.
 pub fn press(pointer_id: Int, pointer: Point) {

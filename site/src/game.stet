@@ -1,17 +1,32 @@
-// Whether the player is drawing, watching the dance, or looking at what it left.
+// The room that's open, and whether its dance is being drawn, danced or judged.
+import ./address
 import ./draft
+import ./progress
 import ./rules/couple
 import ./rules/floor
+import ./rules/line { Line }
+import ./rules/rooms
+import ./rules/score
 
 pub const seconds_per_bar = 1.4
 const steps_per_second = F64(couple.steps_per_bar) / seconds_per_bar
 
 pub type Phase = drawing | dancing | finished
 
+pub var room_number = 0
 pub var phase = Phase.drawing
+
+// Each room's line, as it was when the player last left there.
+var lines = rooms.all.map(each_room => Line(each_room.plan))
 
 // How many steps the couple have danced, including part of the one that they're taking.
 pub var danced = 0.0
+
+pub live room = rooms.all[@room_number]
+
+pub live is_won = @phase == :finished
+  and @room.has_stars()
+  and score.of_dance(draft.path).stars() >= score.stars_when_clean
 
 live points_passed: Size = match @phase {
   :drawing => 0
@@ -21,6 +36,13 @@ live points_passed: Size = match @phase {
 
 // The floor comes from the line and not from the frames, so a slow screen can't skip a touch.
 pub live tiles = floor.partway(draft.path, @points_passed)
+
+pub fn enter(number: Int) {
+  @lines[@room_number] = draft.path
+  @room_number = number
+  @phase = :drawing
+  draft.begin(@lines[number])
+}
 
 pub fn dance() {
   if draft.path.steps() == 0 { return }
@@ -51,6 +73,7 @@ fn advance(seconds: F64) {
 pub fn finish() {
   if @phase != :dancing { return }
   @phase = :finished
+  progress.record(@room, score.of_dance(draft.path))
 }
 
 pub fn return_to_drawing() { @phase = :drawing }
@@ -59,6 +82,6 @@ pub fn go_on() {
   match @phase {
     :drawing => dance()
     :dancing => finish()
-    :finished => return_to_drawing()
+    :finished => if @is_won { address.go_to(@room_number + 1) } else { return_to_drawing() }
   }
 }

@@ -5,12 +5,23 @@
   gap: 14px;
 }
 
+hgroup {
+  display: flex;
+  flex-flow: row wrap;
+  gap: 0;
+  justify-content: space-between;
+  align-items: baseline;
+}
+
+.best { color: var(--primary) }
+
 h2 {
   font-size: 1.3rem;
   font-weight: 600;
 }
 
 .advice {
+  width: 100%;
   min-height: 4.05em;
   margin-top: 2px;
   color: var(--muted-foreground);

@@ -2,8 +2,8 @@
 import ./controls { Controls }
 import ./draft
 import ./game
+import ./progress
 import ./rules/couple
-import ./rules/rooms
 import ./rules/score
 import ./tally { Tally }
 import ./verdict { Verdict }
@@ -13,8 +13,11 @@ pub view Panel() {
 
   <section class="panel">
     <hgroup>
-      <h2>{rooms.all[0].title}</h2>
-      <p class="advice">{rooms.all[0].advice}</p>
+      <h2>"{game.room_number + 1}. {game.room.title}"</h2>
+      if progress.best_score(game.room) is some(best) {
+        <p class="best">"Best {verdict.points(best)}"</p>
+      }
+      <p class="advice">{game.room.advice}</p>
     </hgroup>
     match game.phase {
       :drawing => {
@@ -25,7 +28,7 @@ pub view Panel() {
         <MusicLeft/>
         <Tally title="One, two, three…" result={score.of_floor(before, game.tiles)}/>
       }
-      :finished => <Verdict result={score.of_dance(draft.path)}/>
+      :finished => <Verdict result={score.of_dance(draft.path)} has_stars={game.room.has_stars()}/>
     }
     <Controls/>
   </section>

@@ -69,3 +69,12 @@ pub fn draw(tab: BrowserTab, places: [(F64, F64)]) {
 
 pub fn tally(tab: BrowserTab) -> Text { tab.texts(css(".tally li")).join(", ") }
 pub fn music(tab: BrowserTab) -> Text { tab.texts(css(".music p")).join("") }
+
+// Clicks each of these places, and has the couple dance to the end of that line.
+pub fn dance_through(tab: BrowserTab, places: [(F64, F64)]) {
+  for place in places { draw(tab, [place]) }
+  tab.click("Dance")
+  tab.click("Skip to the end")
+}
+
+pub fn enter(tab: BrowserTab, room: Str) { tab.click(css("nav a", showing: room)) }

@@ -3,10 +3,14 @@ import ./rules/score { Score }
 import ./rules/tile { Tile }
 import ./tally { Mark }
 
-pub view Verdict(result: Score) {
+pub view Verdict(result: Score, has_stars: Bool) {
   <div class="verdict">
-    <Stars count={result.stars()}/>
-    <p class="remark">{remark(result)}</p>
+    if has_stars {
+      <Stars count={result.stars()}/>
+      <p class="remark">{remark(result)}</p>
+    } else {
+      <p class="remark">"This is the floor that they’ll find in the morning."</p>
+    }
     <ul>
       for kind in tally.kinds {
         count = result.count(kind)

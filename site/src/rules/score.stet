@@ -6,6 +6,9 @@ import ./tile { Tile }
 
 pub const points_per_spare_beat = 10
 
+// This many stars mean that the broom reached every dusty tile first.
+pub const stars_when_clean = 2
+
 pub table points_for(tile: Tile) -> Int {
   :shining => 100
   :swept   => 40
@@ -46,7 +49,7 @@ pub fn Score.stars(self) -> Int {
   claim if @tiles.has(:dusty) or @tiles.has(:muddy) { result <= 1 }
 
   if @count(:shining) == @tiles.size { return 3 }
-  if @saved() == @tiles.size { return 2 }
+  if @saved() == @tiles.size { return stars_when_clean }
   if 2 * @saved() >= @tiles.size { 1 } else { 0 }
 }
 
