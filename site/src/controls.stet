@@ -31,6 +31,11 @@ pub view Controls() {
       <button disabled={@is_blank} on.click={draft.clear()}>
         <Icon name={icons.rotate_ccw}/>"Clear"
       </button>
+      if game.room.has_stars() {
+        <button aria-pressed={game.shows_hint} on.click={game.toggle_hint()}>
+          <Icon name={icons.lightbulb}/>"Hint"
+        </button>
+      }
     }
     if game.phase == :dancing {
       <button on.click={game.return_to_drawing()}><Icon name={icons.square}/>"Stop"</button>

@@ -15,6 +15,7 @@ pub type Phase = drawing | dancing | finished
 
 pub var room_number = 0
 pub var phase = Phase.drawing
+pub var shows_hint = true
 
 // Each room's line, as it was when the player last left there.
 var lines = rooms.all.map(each_room => Line(each_room.plan))
@@ -41,8 +42,11 @@ pub fn enter(number: Int) {
   @lines[@room_number] = draft.path
   @room_number = number
   @phase = :drawing
+  @shows_hint = number == 0
   draft.begin(@lines[number])
 }
+
+pub fn toggle_hint() { @shows_hint = not @shows_hint and @room.has_stars() }
 
 pub fn dance() {
   if draft.path.steps() == 0 { return }

@@ -3,7 +3,7 @@ import widgets/shortcuts { Command }
 import ./draft
 import ./game
 
-pub type Action = step(across: Int, down: Int) | rub_out | undo | redo | clear | go_on
+pub type Action = step(across: Int, down: Int) | rub_out | undo | redo | clear | hint | go_on
 
 pub const drawing_commands: List<Command<Action>> = [
   Command { id: :step(-1, 0), label: "Draw left", keys: "left" },
@@ -12,6 +12,7 @@ pub const drawing_commands: List<Command<Action>> = [
   Command { id: :step(0, 1), label: "Draw down", keys: "down" },
   Command { id: :rub_out, label: "Rub out a little", keys: "backspace" },
   Command { id: :clear, label: "Clear the line", keys: "c" },
+  Command { id: :hint, label: "Show or hide the hint", keys: "h" },
   Command { id: :undo, label: "Undo", keys: "mod+z" },
   Command { id: :redo, label: "Redo", keys: "mod+shift+z" },
 ]
@@ -36,6 +37,7 @@ pub fn press(event: KeyEvent) {
     :undo => draft.undo_change()
     :redo => draft.redo_change()
     :clear => draft.clear()
+    :hint => game.toggle_hint()
     :go_on => if not event.repeat { game.go_on() }
   }
 }

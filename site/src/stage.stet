@@ -4,11 +4,17 @@ import ./draft
 import ./game
 import ./paint/backdrop { Backdrop }
 import ./paint/frame
+import ./paint/guide
 import ./paint/scene
+import ./paint/shapes { Pen }
 import ./rules/grid { Point }
+import ./rules/hint
 
 // More pixels than this cost a phone its frame rate, and look no sharper.
 const max_pixel_ratio = 2.5
+
+live hint_curve = hint.curve(game.room)
+live invites = game.room_number == 0 and draft.path.steps() == 0
 
 pub view Stage() {
   <canvas
@@ -34,13 +40,21 @@ fn animate(canvas: HTMLCanvasElement) {
   loop {
     if canvas.width != pixels_across(canvas) { backdrop.fit(pen, pixels_across(canvas)) }
     scenery.paint(pen, draft.path.plan.tiles, game.tiles)
-    match game.phase {
-      :drawing => scene.paint_drawing(pen, draft.path, draft.forecast, seconds)
-      :dancing => scene.paint_dancing(pen, draft.path, game.danced)
-      :finished => scene.paint_finished(pen, draft.path, seconds)
-    }
-
+    paint_scene(pen, seconds)
     seconds = (await Window.next_frame()) / 1000.0
+  }
+}
+
+fn paint_scene(pen: Pen, seconds: F64) {
+  match game.phase {
+    :drawing => {
+      guide.paint_bounds(pen, game.room.plan.tables)
+      if game.shows_hint { guide.paint_hint(pen, @hint_curve, seconds) }
+      scene.paint_drawing(pen, draft.path, draft.forecast, seconds)
+      if @invites { guide.paint_invitation(pen, draft.path.tip(), seconds) }
+    }
+    :dancing => scene.paint_dancing(pen, draft.path, game.danced)
+    :finished => scene.paint_finished(pen, draft.path, seconds)
   }
 }
 
