@@ -1,6 +1,7 @@
 // The room that's open, and whether its dance is being drawn, danced or judged.
 import ./address
 import ./draft
+import ./effects
 import ./progress
 import ./rules/couple
 import ./rules/floor
@@ -58,20 +59,25 @@ pub fn dance() {
 task play {
   run while @phase == :dancing
 
-  var last_frame = await Window.next_frame()
+  var last_frame = (await Window.next_frame()) / 1000.0
   while @danced < F64(draft.path.steps()) {
-    now = await Window.next_frame()
+    now = (await Window.next_frame()) / 1000.0
 
     // A hidden tab gets no frames, so a long gap counts as a short one.
-    advance(min(now - last_frame, 200.0) / 1000.0)
+    advance(min(now - last_frame, 0.2), now)
     last_frame = now
   }
 
   finish()
 }
 
-fn advance(seconds: F64) {
+fn advance(seconds: F64, now: F64) {
+  before = copy @tiles
   @danced = min(@danced + seconds * steps_per_second, F64(draft.path.steps()))
+  for index, tile in @tiles {
+    counts = @room.plan.tiles[index] == :dusty
+    if counts and tile != before[index] { effects.announce(index, tile, now) }
+  }
 }
 
 pub fn finish() {

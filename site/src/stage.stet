@@ -1,8 +1,10 @@
 // The canvas on which the line is drawn and danced.
 import browser
 import ./draft
+import ./effects
 import ./game
 import ./paint/backdrop { Backdrop }
+import ./paint/bursts
 import ./paint/frame
 import ./paint/guide
 import ./paint/scene
@@ -40,7 +42,14 @@ fn animate(canvas: HTMLCanvasElement) {
   loop {
     if canvas.width != pixels_across(canvas) { backdrop.fit(pen, pixels_across(canvas)) }
     scenery.paint(pen, draft.path.plan.tiles, game.tiles)
-    paint_scene(pen, seconds)
+    if Window.matches_media("(prefers-reduced-motion: reduce)") {
+      paint_scene(pen, 0.0)
+    } else {
+      bursts.paint_twinkles(pen, game.tiles, seconds)
+      paint_scene(pen, seconds)
+      for burst in effects.rising { bursts.paint(pen, burst, seconds) }
+    }
+
     seconds = (await Window.next_frame()) / 1000.0
   }
 }

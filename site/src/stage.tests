@@ -1,5 +1,5 @@
 import test_tabs { BrowserTab, wait }
-import ./player { color_at, enter, open_game, partner_shown, row_shown }
+import ./player { color_at, draw, enter, open_game, partner_shown, row_shown }
 
 with test_tabs
 
@@ -37,4 +37,16 @@ test "the first room's hint shows without asking, and doesn't give away the next
   expect tab.attribute("Hint", "aria-pressed") == "true"
   enter(tab, "The Long Way")
   expect not shows_hint(tab)
+}
+
+test "a puff of dust rises from a tile that's swept, unless the player wants less motion" {
+  is_calm = each(false, true)
+  tab = open_game()
+  tab.set_reduced_motion(is_calm)
+  draw(tab, [(7.3, 5.5)])
+  tab.click("Dance")
+  wait(1700ms)
+  during = color_at(tab, 7.5, 3.9)
+  wait(2s)
+  expect (color_at(tab, 7.5, 3.9) == during) == is_calm
 }
