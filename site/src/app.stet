@@ -2,7 +2,10 @@
 import ./dance_card { DanceCard }
 import ./keys
 import ./panel { Panel }
+import ./speakers { Speakers }
 import ./stage { Stage }
+
+with Speakers = speakers.WebAudio {}
 
 view Page() {
   <main class="dark" on.keydown={keys.press(event)}>

@@ -1,10 +1,12 @@
 // The line that the player is drawing.
 import extra/undo
+import ./rules/couple
 import ./rules/floor
 import ./rules/grid { Point }
 import ./rules/line { Line }
 import ./rules/rooms
 import ./rules/steering
+import ./sound
 
 // How far one press of a key or a button moves the tip.
 const steps_per_press = 4
@@ -20,6 +22,14 @@ pub live can_undo = @history.can_undo()
 
 // What the floor will look like once the line has been danced. With no line, there's no dance.
 pub live forecast = if @path.steps() == 0 { @path.plan.tiles } else { floor.at_end(@path) }
+
+live beats_drawn = @path.steps() / couple.steps_per_beat
+
+task hum {
+  restart on @beats_drawn
+
+  if @beats_drawn > 0 { sound.hum_beat(@beats_drawn - 1) }
+}
 
 pub fn begin(line: Line) {
   @stroke = none

@@ -8,8 +8,9 @@ import ./rules/floor
 import ./rules/line { Line }
 import ./rules/rooms
 import ./rules/score
+import ./sound
 
-pub const seconds_per_bar = 1.4
+const seconds_per_bar = 1.4
 const steps_per_second = F64(couple.steps_per_bar) / seconds_per_bar
 
 pub type Phase = drawing | dancing | finished
@@ -60,15 +61,27 @@ task play {
   run while @phase == :dancing
 
   var last_frame = (await Window.next_frame()) / 1000.0
+  var next_beat = 0
   while @danced < F64(draft.path.steps()) {
     now = (await Window.next_frame()) / 1000.0
 
     // A hidden tab gets no frames, so a long gap counts as a short one.
     advance(min(now - last_frame, 0.2), now)
     last_frame = now
+    if cue(next_beat) { next_beat += 1 }
   }
 
   finish()
+}
+
+// Sends a beat to be played a moment early, so that uneven frames don't make the music stumble.
+// Returns false if it isn't due yet.
+fn cue(beat: Int) -> Bool {
+  step = beat * couple.steps_per_beat
+  delay = (F64(step) - @danced) / steps_per_second
+  if delay > 0.1 or step >= draft.path.steps() { return false }
+  sound.play_beat(beat, max(delay, 0.0))
+  true
 }
 
 fn advance(seconds: F64, now: F64) {
@@ -76,14 +89,18 @@ fn advance(seconds: F64, now: F64) {
   @danced = min(@danced + seconds * steps_per_second, F64(draft.path.steps()))
   for index, tile in @tiles {
     counts = @room.plan.tiles[index] == :dusty
-    if counts and tile != before[index] { effects.announce(index, tile, now) }
+    if counts and tile != before[index] {
+      effects.announce(index, tile, @points_passed / couple.steps_per_beat, now)
+    }
   }
 }
 
 pub fn finish() {
   if @phase != :dancing { return }
   @phase = :finished
-  progress.record(@room, score.of_dance(draft.path))
+  result = score.of_dance(draft.path)
+  progress.record(@room, result)
+  sound.play_ending(result.stars())
 }
 
 pub fn return_to_drawing() { @phase = :drawing }

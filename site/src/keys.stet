@@ -2,8 +2,9 @@
 import widgets/shortcuts { Command }
 import ./draft
 import ./game
+import ./sound
 
-pub type Action = step(across: Int, down: Int) | rub_out | undo | redo | clear | hint | go_on
+pub type Action = step(across: Int, down: Int) | rub_out | undo | redo | clear | hint | go_on | mute
 
 pub const drawing_commands: List<Command<Action>> = [
   Command { id: :step(-1, 0), label: "Draw left", keys: "left" },
@@ -19,6 +20,7 @@ pub const drawing_commands: List<Command<Action>> = [
 
 pub const other_commands: List<Command<Action>> = [
   Command { id: :go_on, label: "Dance, or skip on", keys: "d" },
+  Command { id: :mute, label: "Turn the sound on or off", keys: "m" },
 ]
 
 var listener = shortcuts.Listener()
@@ -38,6 +40,7 @@ pub fn press(event: KeyEvent) {
     :redo => draft.redo_change()
     :clear => draft.clear()
     :hint => game.toggle_hint()
+    :mute => sound.toggle()
     :go_on => if not event.repeat { game.go_on() }
   }
 }

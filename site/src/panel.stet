@@ -1,6 +1,7 @@
 // What's beside the floor: the room's advice, the count of its tiles, and the buttons.
 import ./controls { Controls }
 import ./draft
+import ./extras { Extras }
 import ./game
 import ./progress
 import ./rules/couple
@@ -31,6 +32,7 @@ pub view Panel() {
       :finished => <Verdict result={score.of_dance(draft.path)} has_stars={game.room.has_stars()}/>
     }
     <Controls/>
+    <Extras/>
   </section>
 }
 
