@@ -1,4 +1,5 @@
 // A game in which a mop and a broom waltz along the line that the player draws.
+import widgets/toasts
 import ./dance_card { DanceCard }
 import ./keys
 import ./panel { Panel }
@@ -12,5 +13,6 @@ view Page() {
     <header><h1><small>"Waltz of "</small>"Mop "<em>"and"</em>" Broom"</h1></header>
     <div class="ballroom"><Stage/><DanceCard/></div>
     <Panel/>
+    <toasts.ToastList/>
   </main>
 }

@@ -2,6 +2,7 @@
 import icons { Icon }
 import ./draft
 import ./game
+import ./keepsakes
 
 pub view Controls() {
   live is_blank = draft.path.steps() == 0
@@ -17,6 +18,7 @@ pub view Controls() {
       match game.phase {
         :drawing => { <Icon name={icons.music}/>"Dance" }
         :dancing => { <Icon name={icons.skip_forward}/>"Skip to the end" }
+        :finished if game.is_guest_dance => { <Icon name={icons.pencil}/>"Try it yourself" }
         :finished if game.is_won => { <Icon name={icons.arrow_right}/>"Next room" }
         :finished => { <Icon name={icons.pencil}/>"Change the line" }
       }
@@ -47,6 +49,8 @@ pub view Controls() {
     }
     if game.phase == :finished {
       <button on.click={game.dance()}><Icon name={icons.play}/>"Watch again"</button>
+      <button on.click={keepsakes.copy_link()}><Icon name={icons.link}/>"Copy link"</button>
+      <button on.click={keepsakes.save_picture()}><Icon name={icons.image}/>"Save picture"</button>
     }
   </div>
 }

@@ -19,15 +19,20 @@ pub var room_number = 0
 pub var phase = Phase.drawing
 pub var shows_hint = true
 
+// Whether the line came from a link, in which case it's only for watching.
+pub var is_guest_dance = false
+
 // Each room's line, as it was when the player last left there.
 var lines = rooms.all.map(each_room => Line(each_room.plan))
 
 // How many steps the couple have danced, including part of the one that they're taking.
 pub var danced = 0.0
+var next_beat = 0
 
 pub live room = rooms.all[@room_number]
 
 pub live is_won = @phase == :finished
+  and not @is_guest_dance
   and @room.has_stars()
   and score.of_dance(draft.path).stars() >= score.stars_when_clean
 
@@ -41,11 +46,18 @@ live points_passed: Size = match @phase {
 pub live tiles = floor.partway(draft.path, @points_passed)
 
 pub fn enter(number: Int) {
-  @lines[@room_number] = draft.path
+  if not @is_guest_dance { @lines[@room_number] = draft.path }
+  @is_guest_dance = false
   @room_number = number
   @phase = :drawing
   @shows_hint = number == 0
   draft.begin(@lines[number])
+}
+
+pub fn watch_guest(line: Line) {
+  @is_guest_dance = true
+  draft.begin(line)
+  dance()
 }
 
 pub fn toggle_hint() { @shows_hint = not @shows_hint and @room.has_stars() }
@@ -54,6 +66,7 @@ pub fn dance() {
   if draft.path.steps() == 0 { return }
   draft.let_go()
   @danced = 0.0
+  @next_beat = 0
   @phase = :dancing
 }
 
@@ -61,14 +74,13 @@ task play {
   run while @phase == :dancing
 
   var last_frame = (await Window.next_frame()) / 1000.0
-  var next_beat = 0
   while @danced < F64(draft.path.steps()) {
     now = (await Window.next_frame()) / 1000.0
 
     // A hidden tab gets no frames, so a long gap counts as a short one.
     advance(min(now - last_frame, 0.2), now)
     last_frame = now
-    if cue(next_beat) { next_beat += 1 }
+    if cue(@next_beat) { @next_beat += 1 }
   }
 
   finish()
@@ -99,11 +111,13 @@ pub fn finish() {
   if @phase != :dancing { return }
   @phase = :finished
   result = score.of_dance(draft.path)
-  progress.record(@room, result)
+  if not @is_guest_dance { progress.record(@room, result) }
   sound.play_ending(result.stars())
 }
 
-pub fn return_to_drawing() { @phase = :drawing }
+pub fn return_to_drawing() {
+  if @is_guest_dance { address.go_to(@room_number) } else { @phase = :drawing }
+}
 
 pub fn go_on() {
   match @phase {

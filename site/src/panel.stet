@@ -18,7 +18,9 @@ pub view Panel() {
       if progress.best_score(game.room) is some(best) {
         <p class="best">"Best {verdict.points(best)}"</p>
       }
-      <p class="advice">{game.room.advice}</p>
+      <p class="advice">
+        if game.is_guest_dance { "Someone has sent you their dance." } else { {game.room.advice} }
+      </p>
     </hgroup>
     match game.phase {
       :drawing => {
