@@ -31,7 +31,7 @@ main {
   grid-template:
     "ballroom header" auto
     "ballroom panel" 1fr
-    / minmax(0, max(26rem, (100dvh - 100px) * 18 / 14)) 310px;
+    / minmax(0, max(22rem, (100dvh - 100px) * 18 / 14)) 310px;
   gap: 14px 26px;
   justify-content: center;
   padding: 18px;

@@ -19,7 +19,7 @@ pub const drawing_commands: List<Command<Action>> = [
 ]
 
 pub const other_commands: List<Command<Action>> = [
-  Command { id: :go_on, label: "Dance, or skip on", keys: "d" },
+  Command { id: :go_on, label: "Dance, skip or go on", keys: "d" },
   Command { id: :mute, label: "Turn the sound on or off", keys: "m" },
 ]
 
