@@ -36,7 +36,7 @@ pub live is_won = @phase == :finished
   and @room.has_stars()
   and score.of_dance(draft.path).stars() >= score.stars_when_clean
 
-live points_passed: Size = match @phase {
+pub live points_passed: Size = match @phase {
   :drawing => 0
   :dancing => @danced.to_int_clamped(0, draft.path.steps()) + 1
   :finished => draft.path.points.size

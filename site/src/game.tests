@@ -14,6 +14,7 @@ test "the tiles change as the couple pass, and the score comes at the end" {
 
   wait(1200ms)
   expect tally(tab) == "0 shining, 2 swept, 0 muddy, 2 dusty"
+  expect music(tab) == "3 bars of music left"
   wait(800ms)
   expect tally(tab) == "2 shining, 0 swept, 0 muddy, 2 dusty" and receipt(tab).is_empty()
 

@@ -24,11 +24,11 @@ pub view Panel() {
     </hgroup>
     match game.phase {
       :drawing => {
-        <MusicLeft/>
+        <MusicLeft steps_used={draft.path.steps()}/>
         <Tally title="If they dance this line" result={score.of_floor(before, draft.forecast)}/>
       }
       :dancing => {
-        <MusicLeft/>
+        <MusicLeft steps_used={game.points_passed - 1}/>
         <Tally title="One, two, three…" result={score.of_floor(before, game.tiles)}/>
       }
       :finished => <Verdict result={score.of_dance(draft.path)} has_stars={game.room.has_stars()}/>
@@ -38,8 +38,8 @@ pub view Panel() {
   </section>
 }
 
-view MusicLeft() {
-  live steps = draft.path.steps_left()
+view MusicLeft(steps_used: Int) {
+  live steps = draft.path.plan.max_steps() - steps_used
 
   <div class="music">
     <p>{describe_music(@steps)}</p>
