@@ -51,13 +51,24 @@ fn paint_arms(pen: Pen, partner: Partner, shoulder: (F64, F64), hands: (F64, F64
   length = dx.hypot(dy)
   for bow in [-0.4 / length, 0.4 / length] {
     elbow = (shoulder.0 + dx / 2.0 - dy * bow, shoulder.1 + dy / 2.0 + dx * bow + 0.1)
-    curve(pen, if partner == :broom { wood } else { steel }, 0.05, shoulder, elbow, hands)
+    curve(pen, ink, 0.1, shoulder, elbow, hands)
+    shapes.stroke(pen, if partner == :broom { wood } else { steel }, 0.05)
   }
 
   disc(pen, "#fff6e6", hands.0 - 0.06 * dx / length, hands.1 - 0.06 * dy / length, 0.1)
 }
 
+// A dark shape behind each partner lets it stand out from gold and from dust.
+fn paint_outline(pen: Pen, trail: F64) {
+  polygon(pen, ink, [
+    (0.0, -0.5), (0.24, -0.22), (0.36 + trail, 0.1), (0.15 + trail, 0.21), (trail - 0.15, 0.21),
+    (trail - 0.36, 0.1), (-0.24, -0.22), (0.0, -0.5), (0.0, -1.3),
+  ])
+  shapes.stroke(pen, ink, 0.18)
+}
+
 fn paint_broom(pen: Pen, trail: F64) {
+  paint_outline(pen, trail)
   polyline(pen, wood, 0.12, [(0.0, -0.4), (0.0, -1.3)])
   for i in -7..=7 {
     across = F64(i) / 7.0
@@ -76,6 +87,7 @@ fn paint_broom(pen: Pen, trail: F64) {
 }
 
 fn paint_mop(pen: Pen, trail: F64, swirl: F64) {
+  paint_outline(pen, trail)
   polyline(pen, steel, 0.12, [(0.0, -0.3), (0.0, -1.3)])
   for i in -5..=5 {
     across = F64(i) / 5.0
@@ -97,6 +109,7 @@ fn paint_mop(pen: Pen, trail: F64, swirl: F64) {
 }
 
 fn paint_face(pen: Pen, skin: Str) {
+  disc(pen, ink, 0.0, 0.0, 0.27)
   disc(pen, skin, 0.0, 0.0, 0.24)
   for side in [-1.0, 1.0] {
     curve(pen, ink, 0.025, (side * 0.05, -0.03), (side * 0.095, 0.03), (side * 0.14, -0.03))

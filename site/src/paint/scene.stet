@@ -11,7 +11,8 @@ import ./tracks
 
 // The couple wait at the line's tip, and breathe as the `seconds` go by.
 pub fn paint_drawing(pen: Pen, line: Line, forecast: [Tile], seconds: F64) {
-  paint_tracks_to(pen, line, line.steps())
+  tracks.paint_tracks(pen, line, line.steps())
+  tracks.paint_latest_bar(pen, line, line.steps())
   tracks.paint_line(pen, line, 0)
   tracks.paint_forecast(pen, line.plan.tiles, forecast)
   tracks.paint_handle(pen, line, seconds)
@@ -20,20 +21,15 @@ pub fn paint_drawing(pen: Pen, line: Line, forecast: [Tile], seconds: F64) {
 
 pub fn paint_dancing(pen: Pen, line: Line, danced: F64) {
   step = danced.to_int_clamped(0, line.steps())
-  paint_tracks_to(pen, line, step)
+  tracks.paint_tracks(pen, line, step)
+  tracks.paint_latest_bar(pen, line, step)
   tracks.paint_line(pen, line, step)
   paint_standing(pen, line, dancing_pose(line, danced))
 }
 
 pub fn paint_finished(pen: Pen, line: Line, seconds: F64) {
-  tracks.paint_tracks(pen, line, 0, line.steps(), 0.3)
+  tracks.paint_tracks(pen, line, line.steps())
   paint_standing(pen, line, resting_pose(line, seconds))
-}
-
-// Only the latest bar is bright, so that a long dance doesn't become a tangle.
-fn paint_tracks_to(pen: Pen, line: Line, step: Size) {
-  tracks.paint_tracks(pen, line, 0, step, 0.35)
-  tracks.paint_tracks(pen, line, max(step - couple.steps_per_bar, 0), step, 0.9)
 }
 
 // Whatever is nearer is painted later.

@@ -8,33 +8,54 @@ import ./shapes { Pen, at, disc, in_tiles, polyline, ring, sparkle, stroke }
 
 const chalk = "#fff6e6"
 
+// A dark edge lets a light line show on pale dust.
+const shade = "rgb(23 26 51 / 0.55)"
+
 table color_of(partner: Partner) -> Str {
   :broom => "#ffb347"
   :mop   => "#6fe0f5"
 }
 
-// Each track has a faint band, which is just as wide as what its partner touches.
-pub fn paint_tracks(pen: Pen, line: Line, from: Size, to: Size, opacity: F64) {
+// The whole of both tracks, as far as this step.
+pub fn paint_tracks(pen: Pen, line: Line, step: Size) {
   for partner in Partner.all {
-    pen.begin_path()
-    for step in from..=to {
-      (x, y) = in_tiles(line.couple_at(step).place_of(partner))
-      pen.line_to(x, y)
-    }
-
-    pen.global_alpha = 0.17 * opacity
-    stroke(pen, color_of(partner), F64(2 * couple.head_radius) / F64(grid.tile_size))
-    pen.global_alpha = opacity
-    stroke(pen, color_of(partner), 0.045)
+    trace_track(pen, line, partner, 0, step)
+    stroke_faintly(pen, color_of(partner), 0.035, 0.5)
   }
+}
 
+// Only the latest bar is bold, so that a long dance doesn't become a tangle. Its band is just as
+// wide as what the partner touches.
+pub fn paint_latest_bar(pen: Pen, line: Line, step: Size) {
+  for partner in Partner.all {
+    trace_track(pen, line, partner, max(step - couple.steps_per_bar, 0), step)
+    stroke_faintly(pen, color_of(partner), F64(2 * couple.head_radius) / F64(grid.tile_size), 0.2)
+    stroke(pen, shade, 0.1)
+    stroke(pen, color_of(partner), 0.05)
+  }
+}
+
+fn trace_track(pen: Pen, line: Line, partner: Partner, from: Size, to: Size) {
+  pen.begin_path()
+  for step in from..=to {
+    (x, y) = in_tiles(line.couple_at(step).place_of(partner))
+    pen.line_to(x, y)
+  }
+}
+
+fn stroke_faintly(pen: Pen, color: Str, width: F64, opacity: F64) {
+  pen.global_alpha = opacity
+  stroke(pen, color, width)
   pen.global_alpha = 1
 }
 
 // The line from this step on, with a dot for each beat and a larger one for each bar.
 pub fn paint_line(pen: Pen, line: Line, from: Size) {
-  polyline(pen, chalk, 0.04, line.points[from..].map(in_tiles))
-  for step in from.round_up(couple.steps_per_beat)..line.points.size by couple.steps_per_beat {
+  polyline(pen, shade, 0.1, line.points[from..].map(in_tiles))
+  stroke(pen, chalk, 0.045)
+  for step in (from + 1).round_up(
+    couple.steps_per_beat
+  )..line.points.size by couple.steps_per_beat {
     (x, y) = in_tiles(line.points[step])
     disc(pen, chalk, x, y, if step % couple.steps_per_bar == 0 { 0.11 } else { 0.055 })
   }
