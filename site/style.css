@@ -31,13 +31,18 @@ main {
   grid-template:
     "ballroom header" auto
     "ballroom panel" 1fr
-    / minmax(0, max(22rem, (100dvh - 100px) * 18 / 14)) 310px;
+    / minmax(0, max(22rem, (100dvh - 100px) * 18 / 14)) min(310px, 38vw);
   gap: 14px 26px;
   justify-content: center;
   padding: 18px;
 }
 
-.ballroom { grid-area: ballroom }
+.ballroom {
+  position: sticky;
+  top: 10px;
+  grid-area: ballroom;
+  align-self: start;
+}
 
 main > header { grid-area: header }
 
@@ -47,6 +52,7 @@ h1 {
   font-size: 2.3rem;
   font-weight: 400;
   line-height: 1.05;
+  letter-spacing: 0;
 }
 
 h1 small {
@@ -61,12 +67,14 @@ h1 em {
   font-size: 0.7em;
 }
 
-@media (max-width: 700px), (max-aspect-ratio: 1) {
+@media (max-width: 640px), (max-aspect-ratio: 1) {
   main {
     grid-template: "header" "ballroom" "panel" / minmax(0, 1fr);
     gap: 10px;
     padding: 10px 6px;
   }
 
-  h1 { font-size: 1.6rem }
+  .ballroom { position: static }
+  h1 { font-size: 1.6rem; text-align: center }
+  h1 small { display: inline; font-size: 0.7em }
 }

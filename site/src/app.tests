@@ -18,6 +18,7 @@ test "the game fits a phone, held either way, and plays the same there" {
   tab = open_game()
   tab.resize(width, height, pixel_ratio: 2.0)
   expect tab.bounding_box(player.canvas()).height <= F64(height)
+  if height > width { expect tab.bounding_box("Dance").y < 600.0 }
   dance_through(tab, [(14.5, 5.5)])
   expect tab.texts(css(".verdict .total")) == ["Score 440"]
   expect not tab.overflows_horizontally(css("html"))

@@ -47,3 +47,10 @@ h2 {
   height: 7px;
   background: var(--foreground);
 }
+
+/* On a phone the buttons come before the figures, so that they're on the screen with the floor. */
+@media (max-width: 700px), (max-height: 500px) {
+  .panel { gap: 10px; padding-inline: 6px }
+  .advice { min-height: 0 }
+  .panel > :global(.tally), .panel > :global(footer) { order: 1 }
+}

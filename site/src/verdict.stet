@@ -4,7 +4,7 @@ import ./rules/tile { Tile }
 import ./tally { Mark }
 
 pub view Verdict(result: Score, has_stars: Bool) {
-  <div class="verdict">
+  <div class="verdict" role="status">
     if has_stars {
       <Stars count={result.stars()}/>
       <p class="remark">{remark(result)}</p>
