@@ -39,7 +39,7 @@ pub view Stars(count: Int) {
 pub fn points(number: Int) -> Text { number.with_commas().replace("-", "−") }
 
 fn remark(result: Score) -> Str {
-  if result.stars() == 3 { return "Not a speck. Every tile shines!" }
+  if result.stars() == 3 { return "All of the dust has turned to gold!" }
   if result.stars() == 2 {
     return "The broom led all the way. Mop what’s swept for a third star."
   }

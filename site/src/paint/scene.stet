@@ -13,8 +13,8 @@ import ./tracks
 pub fn paint_drawing(pen: Pen, line: Line, forecast: [Tile], seconds: F64) {
   tracks.paint_tracks(pen, line, line.steps())
   tracks.paint_latest_bar(pen, line, line.steps())
-  tracks.paint_line(pen, line, 0)
   tracks.paint_forecast(pen, line.plan.tiles, forecast)
+  tracks.paint_line(pen, line, 0)
   tracks.paint_handle(pen, line, seconds)
   paint_standing(pen, line, resting_pose(line, seconds))
 }

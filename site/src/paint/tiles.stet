@@ -31,7 +31,7 @@ table ground(tile: Tile, counts: Bool) -> Str {
   :swept   | true  => "#3f8d8b"
   :swept   | false => "#344a7a"
   :shining | true  => "#f0b83f"
-  :shining | false => "#3f74b8"
+  :shining | false => "#33589f"
   :muddy   | _     => "#6e4c34"
 }
 
@@ -69,10 +69,10 @@ fn paint_shine(pen: Pen, counts: Bool) {
   if counts {
     paint_inlay(pen, "#ffe9a6", "#d98a26")
   } else {
-    paint_inlay(pen, "#6aa5dc", "#d3ecff")
+    paint_inlay(pen, "#4a7fc6", "#9ccbf5")
   }
 
-  gleam = "rgb(255 255 255 / 0.2)"
+  gleam = "rgb(255 255 255 / 0.13)"
   polygon(pen, gleam, [(-0.47, 0.1), (0.1, -0.47), (0.36, -0.47), (-0.47, 0.36)])
   sparkle(pen, "#ffffff", -0.3, -0.3, 0.11)
 }
