@@ -18,6 +18,7 @@ const max_pixel_ratio = 2.5
 live hint_curve = hint.curve(game.room)
 live invites = game.room_number == 0 and draft.path.steps() == 0
 
+// The browser's menu is held back while drawing, since it would swallow the end of a drag.
 pub view Stage() {
   <canvas
     id="floor"
@@ -29,6 +30,7 @@ pub view Stage() {
     on.pointermove={draft.drag(event.id, point_of(event))}
     on.pointerup={draft.lift(event.id)}
     on.pointercancel={draft.lift(event.id)}
+    on.contextmenu={if game.phase == :drawing { event.prevent_default() }}
     on.mount={await animate(element)}
   ></canvas>
 }
