@@ -22,9 +22,29 @@ pub fn Line.tip(self) -> Point { @points[@steps()] }
 
 pub fn Line.couple_at(self, step: Size) -> Couple {
   require step < @points.size
-  claim result == Couple(@points[step], step)
+  claim result.hands == @points[step]
+
+  // Neither partner is ever swung into a wall.
+  claim if step > 0 {
+    is_clear_of_walls(result.broom) and is_clear_of_walls(result.mop)
+  }
 
   Couple(@points[step], step)
+}
+
+spec fn is_clear_of_walls(partner: Point) -> Bool {
+  couple.head_radius <= partner.x <= grid.width - couple.head_radius
+    and couple.head_radius <= partner.y <= grid.height - couple.head_radius
+}
+
+// Whatever their shapes, two lines have turned the couple alike after the same distance.
+pub proof fn lines_turn_alike(one: Line, other: Line, step: Size) {
+  require step < one.points.size and step < other.points.size
+
+  spec here = one.couple_at(step)
+  spec there = other.couple_at(step)
+  claim here.broom.x - here.hands.x == there.broom.x - there.hands.x
+  claim here.broom.y - here.hands.y == there.broom.y - there.hands.y
 }
 
 pub fn Line.can_step_to(self, next: Point) -> Bool {
