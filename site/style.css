@@ -10,6 +10,7 @@
   --background: #15111f;
   --foreground: #f3ead9;
   --card: #221a30;
+  --sidebar: #221a30;
   --popover: #221a30;
   --muted-foreground: #b9adc6;
   --border: #43365a;
@@ -17,6 +18,7 @@
   --secondary: #30264a;
   --muted: #30264a;
   --primary: #f0b83f;
+  --primary-text: #f0b83f;
   --primary-hover: #ffcf66;
   --primary-foreground: #261a05;
 }

@@ -37,7 +37,7 @@ pub view Help(on.close) {
       </section>
       <section class="wide-only">
         <h3>"Keys"</h3>
-        <shortcuts.Sheet commands={keys.drawing_commands + keys.other_commands}/>
+        <shortcuts.Sheet commands={keys.all_commands}/>
       </section>
     </div>
     <button class="primary" on.click={on.close()}>"Shall we dance?"</button>

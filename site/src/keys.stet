@@ -6,7 +6,7 @@ import ./sound
 
 pub type Action = step(across: Int, down: Int) | rub_out | undo | redo | clear | hint | go_on | mute
 
-pub const drawing_commands: List<Command<Action>> = [
+const drawing_commands: List<Command<Action>> = [
   Command { id: :step(-1, 0), label: "Draw left", keys: "left" },
   Command { id: :step(1, 0), label: "Draw right", keys: "right" },
   Command { id: :step(0, -1), label: "Draw up", keys: "up" },
@@ -18,18 +18,16 @@ pub const drawing_commands: List<Command<Action>> = [
   Command { id: :redo, label: "Redo", keys: "mod+shift+z" },
 ]
 
-pub const other_commands: List<Command<Action>> = [
+const other_commands: List<Command<Action>> = [
   Command { id: :go_on, label: "Dance, skip or go on", keys: "d" },
   Command { id: :mute, label: "Turn the sound on or off", keys: "m" },
 ]
 
+pub const all_commands = drawing_commands + other_commands
+
 var listener = shortcuts.Listener()
 
-live commands = if game.phase == :drawing {
-  drawing_commands + other_commands
-} else {
-  other_commands
-}
+live commands = if game.phase == :drawing { all_commands } else { other_commands }
 
 pub fn press(event: KeyEvent) {
   chosen = @listener.press(event, @commands) else return
