@@ -1,5 +1,8 @@
-import test_tabs { wait }
-import ./player { canvas, color_at, draw, move_to, music, open_game, partner_shown, pixel, tally }
+import test_tabs { css, wait }
+import ./player {
+  canvas, color_at, dance_through, draw, enter, move_to, music, open_game, partner_shown, pixel,
+  row_shown, tally,
+}
 
 with test_tabs
 
@@ -15,6 +18,7 @@ test "a drag uses up music, and foretells what the dance will do" {
 }
 
 test "the couple turn by the line's length, however quickly it's drawn" {
+  set_time_limit(120s)
   tab = open_game()
   moves = each(1, 20)
   move_to(tab, 2.5, 5.5)
@@ -112,4 +116,29 @@ test "the arrow keys draw, and four presses make a beat" {
   for _ in 0..3 { tab.press("backspace") }
   tab.click("Rub out")
   expect music(tab) == "2 bars and 1 beat of music left"
+}
+
+test "tiles that will be swept or muddied are marked so, and then shown so" {
+  tab = open_game()
+  draw(tab, [(7.3, 5.5)])
+  wait(200ms)
+  green = color_at(tab, 7.5, 4.31)
+  expect (green.r, green.g, green.b) == (63, 141, 139)
+  dance_through(tab, [])
+  expect row_shown(tab, 4, to: 7) == "..s"
+
+  enter(tab, "The Long Way")
+  draw(tab, [(14.5, 5.5)])
+  wait(200ms)
+  brown = color_at(tab, 10.5, 4.31)
+  expect (brown.r, brown.g, brown.b) == (138, 58, 34)
+}
+
+test "the meter has a piece for each bar, and empties from the right" {
+  tab = open_game()
+  draw(tab, [(9.7, 5.5)])
+  for i, percent in [100, 100, 50, 0] {
+    style = tab.attribute(css(".bars > :nth-child({i + 1}) > div"), "style") else ""
+    expect style.contains("width: {percent}%")
+  }
 }

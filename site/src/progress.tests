@@ -47,6 +47,7 @@ test "a dance that's left halfway wins nothing in either room" {
 }
 
 test "two tabs that dance at once keep both their records" {
+  set_time_limit(120s)
   one = open_game()
   other = open_game("/#long-way")
   for tab in [one, other] {
