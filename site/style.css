@@ -2,15 +2,18 @@
 
 @palette { color: #f0b83f }
 
-:root, .dark {
+:root {
   --font-sans: "Iowan Old Style", "Palatino Linotype", Palatino, Georgia, "Liberation Serif", serif;
   --font-heading: var(--font-sans);
   --font-size: 17px;
   --radius: 10px;
+}
+
+/* It's always night in the ballroom. */
+.dark {
   --background: #15111f;
   --foreground: #f3ead9;
   --card: #221a30;
-  --sidebar: #221a30;
   --popover: #221a30;
   --muted-foreground: #b9adc6;
   --border: #43365a;
@@ -18,13 +21,12 @@
   --secondary: #30264a;
   --muted: #30264a;
   --primary: #f0b83f;
-  --primary-text: #f0b83f;
   --primary-hover: #ffcf66;
   --primary-foreground: #261a05;
 }
 
 body {
-  background: radial-gradient(ellipse at 35% 0, #2b1d3d, var(--background) 70%) fixed;
+  background: radial-gradient(ellipse at 35% 0, #2b1d3d, #15111f 70%) no-repeat #15111f;
 }
 
 /* The ballroom is as large as the window's height allows, with everything else beside it. */
