@@ -1,5 +1,5 @@
-import test_tabs { BrowserTab, css, role, wait }
-import ./player { draw, move_to, music, open_game, partner_shown, row_shown, tally }
+import test_tabs { BrowserTab, becomes_true, css, role, wait }
+import ./player { dance_through, draw, move_to, music, open_game, partner_shown, row_shown, tally }
 
 with test_tabs
 
@@ -73,4 +73,20 @@ test "a double click on Dance doesn't skip the dance" {
   draw(tab, [(14.5, 5.5)])
   tab.double_click("Dance")
   expect tab.is_visible("Skip to the end")
+}
+
+test "half a bar into the dance, the partners are seen to have changed sides" {
+  tab = open_game()
+  draw(tab, [(14.5, 5.5)])
+  tab.click("Dance")
+  expect becomes_true(1s, () => {
+    partner_shown(tab, 3.6, 5.45) == "broom" and partner_shown(tab, 6.2, 5.45) == "mop"
+  })
+}
+
+test "a floor that's all swept earns two stars, no bonus, and the next room" {
+  tab = open_game()
+  dance_through(tab, [(12.1, 5.5)])
+  expect receipt(tab) == ["2 shining 200", "2 swept 80", "Score 280"]
+  expect tab.name_of(css(".verdict .stars")) == "2 of 3 stars" and tab.is_visible("Next room")
 }
