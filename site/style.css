@@ -25,9 +25,7 @@
   --primary-foreground: #261a05;
 }
 
-body {
-  background: radial-gradient(ellipse at 35% 0, #2b1d3d, #15111f 70%) no-repeat #15111f;
-}
+body { background: #15111f }
 
 /* The ballroom is as large as the window's height allows, with everything else beside it. */
 main {
