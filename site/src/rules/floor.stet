@@ -35,7 +35,19 @@ pub fn partway(line: Line, point_count: Size) -> List<Tile> {
   tiles
 }
 
-pub fn at_end(line: Line) -> List<Tile> { partway(line, line.points.size) }
+// Who touches this tile in the whole dance, in order.
+pub spec fn all_touches(line: Line, index: Int) -> [Partner] {
+  if 0 <= index < grid.tile_count { touches(line, index, line.points.size) } else { [] }
+}
+
+pub fn at_end(line: Line) -> List<Tile> {
+  claim result.size == grid.tile_count
+  claim every index in 0..grid.tile_count {
+    result[index] == after(line.plan.tiles[index], all_touches(line, index))
+  }
+
+  partway(line, line.points.size)
+}
 
 fn clean(edit tiles: List<Tile>, couple: Couple) {
   claim tiles.size == old tiles.size

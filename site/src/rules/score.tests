@@ -1,3 +1,5 @@
+import ./helpers { dusty_room, straight_line }
+
 test "only the tiles that were dusty are scored" {
   before: List<Tile> = [:dusty, :bare, :dusty, :dusty, :bare, :dusty, :dusty]
   score = of_floor(before, [:shining, :shining, :swept, :muddy, :swept, :dusty, :shining])
@@ -15,4 +17,9 @@ test "the stars are for half swept, all swept and all shining" {
 test "spare beats only count on a floor that shines" {
   expect Score { tiles: [:shining, :shining], spare_beats: 4 }.total() == 240
   expect Score { tiles: [:shining, :swept], spare_beats: 4 }.total() == 140
+}
+
+test "a beat that the dance has begun isn't spare" {
+  (steps, spare_beats) = each((0, 6), (1, 5), (16, 5), (17, 4), (80, 1), (81, 0), (96, 0))
+  expect of_dance(straight_line(dusty_room(bars: 2), steps)).spare_beats == spare_beats
 }
