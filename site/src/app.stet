@@ -1,10 +1,15 @@
 // A game in which a mop and a broom waltz along the line that the player draws.
 import widgets/toasts
 import ./dance_card { DanceCard }
+import ./game
 import ./keys
 import ./panel { Panel }
+import ./progress
 import ./speakers { Speakers }
 import ./stage { Stage }
+
+// Nothing is recorded until a dance has finished.
+claim never uses progress.record except [game.finish]
 
 with Speakers = speakers.WebAudio {}
 

@@ -110,9 +110,8 @@ fn advance(seconds: F64, now: F64) {
 pub fn finish() {
   if @phase != :dancing { return }
   @phase = :finished
-  result = score.of_dance(draft.path)
-  if not @is_guest_dance { progress.record(@room, result) }
-  sound.play_ending(result.stars())
+  if not @is_guest_dance { progress.record(@room, draft.path) }
+  sound.play_ending(score.of_dance(draft.path).stars())
 }
 
 pub fn return_to_drawing() {

@@ -1,10 +1,11 @@
 // The player's records, which the browser keeps between visits.
 import storage
-import ./rules/records { Best, Records }
+import ./rules/line { Line }
+import ./rules/records { Records }
 import ./rules/rooms { Room }
-import ./rules/score { Score }
+import ./rules/score
 
-live saved = storage.slot("records", Records {})
+live saved = storage.slot("records", Records())
 
 pub fn stars(room: Room) -> Int { @saved.value.stars(room.id) }
 pub fn best_score(room: Room) -> Int? { @saved.value.by_room.get(room.id)?.score }
@@ -14,7 +15,4 @@ pub fn room_to_resume() -> Int {
   rooms.all.find_where(room => stars(room) < score.stars_when_clean) else (rooms.all.size - 1)
 }
 
-pub fn record(room: Room, result: Score) {
-  latest = Best { score: result.total(), stars: if room.has_stars() { result.stars() } else { 0 } }
-  @saved.change(it => it.add(room.id, latest))
-}
+pub fn record(room: Room, line: Line) { @saved.change(it => it.add_dance(room, line)) }

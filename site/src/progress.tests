@@ -81,3 +81,16 @@ test "records that can't be read don't stop the game" {
   dance_through(tab, [(14.5, 5.5)])
   expect first_stars(tab) == "3 of 3 stars"
 }
+
+test "records from an earlier visit are shown, and a dance changes only its own room's" {
+  tab = open_game()
+  rug = `"rug":{"score":360,"stars":2}`
+  tab.store(:local, "records", `{"by_room":{"first-steps":{"score":80,"stars":1},` + rug + "}}")
+  tab.reload()
+  expect first_stars(tab) == "1 of 3 stars" and tab.texts(css(".best")) == ["Best 80"]
+  expect tab.name_of(css("nav a:nth-child(4) .stars")) == "2 of 3 stars"
+
+  dance_through(tab, [(14.5, 5.5)])
+  expect tab.stored(:local, "records")
+    == `{"by_room":{"first-steps":{"score":440,"stars":3},` + rug + "}}"
+}

@@ -1,5 +1,8 @@
 // The best that the player has done in each room.
 import json { Json }
+import ./line { Line }
+import ./rooms { Room }
+import ./score
 
 pub type StarCount = Int where 0 <= it <= 3
 
@@ -7,10 +10,37 @@ pub type StarCount = Int where 0 <= it <= 3
 pub data Best { score: Int, stars: StarCount }
 pub Best is Json
 
-pub data Records { by_room: Map<Text, Best> = Map() }
+// Other files can only change these by adding a dance.
+pub type Records { pub readonly by_room: Map<Text, Best> = Map() }
 pub Records is Json
 
-pub fn Records.add(edit self, room: Str, latest: Best) {
+pub fn Records.new() -> Records {
+  claim result.by_room.is_empty()
+
+  Records {}
+}
+
+pub fn Records.add_dance(edit self, room: Room, line: Line) {
+  require line.plan == room.plan
+
+  // The room's record becomes the better of what it was and what the line earns.
+  spec points = score.points_earned(line)
+  spec stars = if room.has_stars() { score.stars_earned(line) } else { 0 }
+  spec held = (old @by_room).get(room.id)
+  claim @by_room.get(room.id) is some(best)
+    and best.score == max(points, held?.score else points)
+    and best.stars == max(stars, held?.stars else 0)
+  claim every id: Text { id == room.id or @by_room.get(id) == (old @by_room).get(id) }
+
+  earned = score.of_dance(line)
+  proof score.a_dance_scores_what_it_earned(line)
+  @add(room.id, Best {
+    score: earned.total(),
+    stars: if room.has_stars() { earned.stars() } else { 0 },
+  })
+}
+
+fn Records.add(edit self, room: Str, latest: Best) {
   claim @by_room.get(room) is some(best)
     and best.score >= latest.score
     and best.stars >= latest.stars
@@ -36,18 +66,3 @@ pub fn Records.add(edit self, room: Str, latest: Best) {
 }
 
 pub fn Records.stars(self, room: Str) -> Int { @by_room.get(room)?.stars else 0 }
-
-test "the best score and the most stars are both kept" {
-  var records = Records {}
-  records.add("rug", Best { score: 800, stars: 1 })
-  records.add("rug", Best { score: 360, stars: 2 })
-  expect records.by_room.get("rug") == Best { score: 800, stars: 2 }
-  expect records.stars("cake") == 0
-}
-
-test "a room's first dance is its record, even below zero, and leaves the other rooms alone" {
-  var records = Records {}
-  records.add("rug", Best { score: -150, stars: 0 })
-  records.add("cake", Best { score: 800, stars: 3 })
-  expect records.by_room.values() == [Best { score: -150, stars: 0 }, Best { score: 800, stars: 3 }]
-}
