@@ -2,6 +2,7 @@
 // counting steps measures distance, and the line can't remember how quickly it was drawn.
 import ./couple { Couple, stride }
 import ./grid { Point }
+import ./lengths { is_shorter }
 import ./plan { Plan }
 
 pub type Line { pub readonly plan: Plan, pub readonly points: List<Point> }
@@ -12,7 +13,7 @@ pub type Line { pub readonly plan: Plan, pub readonly points: List<Point> }
   claim every i in 1..@points.size {
     99 * 99 <= @points[i].distance_squared(@points[i - 1]) <= 101 * 101
   }
-  claim every i in 1..@points.size { @plan.has_space_at(@points[i]) }
+  claim every i in 0..@points.size { @plan.has_space_at(@points[i]) }
 
 pub fn Line.new(plan: Plan) -> Line { Line { plan, points: [plan.start] } }
 
@@ -24,9 +25,13 @@ pub fn Line.couple_at(self, step: Size) -> Couple {
   require step < @points.size
   claim result.hands == @points[step]
 
-  // Neither partner is ever swung into a wall.
-  claim if step > 0 {
-    is_clear_of_walls(result.broom) and is_clear_of_walls(result.mop)
+  // Neither partner is ever swung into a wall or a table.
+  claim is_clear_of_walls(result.broom) and is_clear_of_walls(result.mop)
+  claim every center in @plan.tables {
+    is_clear_of_table(result.broom, center) and is_clear_of_table(result.mop, center)
+  } by {
+    arm_falls_short_of_table(result.hands, result.broom, center)
+    arm_falls_short_of_table(result.hands, result.mop, center)
   }
 
   Couple(@points[step], step)
@@ -35,6 +40,25 @@ pub fn Line.couple_at(self, step: Size) -> Couple {
 spec fn is_clear_of_walls(partner: Point) -> Bool {
   couple.head_radius <= partner.x <= grid.width - couple.head_radius
     and couple.head_radius <= partner.y <= grid.height - couple.head_radius
+}
+
+spec fn is_clear_of_table(partner: Point, center: Point) -> Bool {
+  not is_shorter(partner.x - center.x, partner.y - center.y, plan.table_radius + couple.head_radius)
+}
+
+proof fn arm_falls_short_of_table(hands: Point, partner: Point, center: Point) {
+  require not is_shorter(hands.x - center.x, hands.y - center.y, plan.table_radius + plan.clearance)
+  require is_shorter(hands.x - partner.x, hands.y - partner.y, couple.arm_length + 1)
+  claim is_clear_of_table(partner, center)
+
+  lengths.triangle(
+    partner.x - center.x,
+    partner.y - center.y,
+    plan.table_radius + couple.head_radius,
+    hands.x - partner.x,
+    hands.y - partner.y,
+    couple.arm_length + 1,
+  )
 }
 
 // Whatever their shapes, two lines have turned the couple alike after the same distance.

@@ -10,7 +10,7 @@ pub const clearance = couple.arm_length + couple.head_radius + 1
 
 // `start` is where the couple wait, and `bars` is how long the music lasts.
 pub data Plan { tiles: List<Tile>, start: Point, tables: List<Point>, bars: u8 }
-  where tiles.size == grid.tile_count and start.is_on_floor()
+  where tiles.size == grid.tile_count and has_space(tables, start)
 
 // Reads a sketch that has a mark for each tile: `#` for dust, `S` for the start, `T` for a table,
 // and `.` for nothing. `$` is a start that's dusty too.
@@ -29,9 +29,11 @@ pub fn Plan.new(sketch: Str, bars: u8) -> Plan {
 pub fn Plan.max_steps(self) -> Int { Int(@bars) * couple.steps_per_bar }
 
 // Whether the couple can twirl with their hands here, and hit neither a wall nor a table.
-pub fn Plan.has_space_at(self, hands: Point) -> Bool {
+pub fn Plan.has_space_at(self, hands: Point) -> Bool { has_space(@tables, hands) }
+
+fn has_space(tables: [Point], hands: Point) -> Bool {
   apart = table_radius + clearance
   clearance <= hands.x <= grid.width - clearance
     and clearance <= hands.y <= grid.height - clearance
-    and @tables.all(center => center.distance_squared(hands) >= apart * apart)
+    and tables.all(center => center.distance_squared(hands) >= apart * apart)
 }
