@@ -81,6 +81,7 @@ pub fn Line.can_step_to(self, next: Point) -> Bool {
 pub fn Line.step_to(edit self, next: Point) -> Bool {
   claim result == (old self).can_step_to(next)
   claim @points == if result { old @points + [next] } else { old @points }
+  claim @plan == old @plan
 
   if not @can_step_to(next) { return false }
   @points.push(next)
@@ -90,6 +91,7 @@ pub fn Line.step_to(edit self, next: Point) -> Bool {
 // Takes back the last steps, or all of them if there are fewer.
 pub fn Line.rub_out(edit self, steps: Size) {
   claim @points == (old @points)[..max(old @points.size - steps, 1)]
+  claim @plan == old @plan
 
   @points.truncate(max(@points.size - steps, 1))
 }

@@ -10,7 +10,9 @@ pub const clearance = couple.arm_length + couple.head_radius + 1
 
 // `start` is where the couple wait, and `bars` is how long the music lasts.
 pub data Plan { tiles: List<Tile>, start: Point, tables: List<Point>, bars: u8 }
-  where tiles.size == grid.tile_count and has_space(tables, start)
+  where tiles.size == grid.tile_count
+    and tables.all(center => center.is_on_floor())
+    and has_space(tables, start)
 
 // Reads a sketch that has a mark for each tile: `#` for dust, `S` for the start, `T` for a table,
 // and `.` for nothing. `$` is a start that's dusty too.
@@ -32,6 +34,9 @@ pub fn Plan.max_steps(self) -> Int { Int(@bars) * couple.steps_per_bar }
 pub fn Plan.has_space_at(self, hands: Point) -> Bool { has_space(@tables, hands) }
 
 fn has_space(tables: [Point], hands: Point) -> Bool {
+  require tables.all(center => center.is_on_floor())
+  claim never panics
+
   apart = table_radius + clearance
   clearance <= hands.x <= grid.width - clearance
     and clearance <= hands.y <= grid.height - clearance
