@@ -1,10 +1,11 @@
 // Paints the broom and the mop, holding hands.
 import browser
+import ../rules/glide { Glide }
 import ../rules/tile { Partner }
-import ./shapes { Pen, at, box, curve, disc, oval, polygon, polyline }
+import ./shapes { Pen, at, box, curve, disc, in_tiles, oval, polygon, polyline }
 
 // `lift` is how far they've risen on their toes. `swirl` goes from 0 at rest to 1 in full twirl.
-pub data Pose { hands: (F64, F64), broom: (F64, F64), mop: (F64, F64), lift: F64, swirl: F64 }
+pub data Pose { places: Glide, lift: F64, swirl: F64 }
 
 const wood = "#dba064"
 const steel = "#5fb4d4"
@@ -12,21 +13,19 @@ const ink = "#2a1c2e"
 const rose = "#e0506f"
 
 pub fn paint(pen: Pen, pose: Pose) {
-  for (x, y) in [pose.broom, pose.mop] { oval(pen, "rgb(5 5 20 / 0.35)", x, y + 0.14, 0.48, 0.2) }
+  (broom, mop) = (in_tiles(pose.places.broom), in_tiles(pose.places.mop))
+  for (x, y) in [broom, mop] { oval(pen, "rgb(5 5 20 / 0.35)", x, y + 0.14, 0.48, 0.2) }
 
-  far_to_near: List<Partner> = if pose.broom.1 < pose.mop.1 {
-    [:broom, :mop]
-  } else {
-    [:mop, :broom]
-  }
+  far_to_near: List<Partner> = if broom.1 < mop.1 { [:broom, :mop] } else { [:mop, :broom] }
 
   paint_partner(pen, pose, far_to_near[0])
   paint_partner(pen, pose, far_to_near[1])
 }
 
 fn paint_partner(pen: Pen, pose: Pose, partner: Partner) {
-  (x, y) = if partner == :broom { pose.broom } else { pose.mop }
-  (hands_x, hands_y) = (pose.hands.0 - x, pose.hands.1 - y)
+  (x, y) = in_tiles(if partner == :broom { pose.places.broom } else { pose.places.mop })
+  hands = in_tiles(pose.places.hands)
+  (hands_x, hands_y) = (hands.0 - x, hands.1 - y)
 
   // They lean away from their hands, and their skirts trail behind them.
   lean = -hands_x * (0.04 + 0.12 * pose.swirl)

@@ -2,6 +2,7 @@
 // distance along the line. Nothing here knows the time.
 import math { tau }
 import ./grid { Point }
+import ./lengths
 import ./tile { Partner }
 
 // How far the hands travel in one step.
@@ -47,6 +48,9 @@ pub fn Couple.new(hands: Point, steps: Size) -> Couple {
   }
 }
 
+// The way from the hands to the broom.
+pub fn Couple.arm(self) -> Point { Point { x: @broom.x - @hands.x, y: @broom.y - @hands.y } }
+
 pub fn Couple.place_of(self, partner: Partner) -> Point {
   if partner == :broom { @broom } else { @mop }
 }
@@ -72,4 +76,26 @@ pub proof fn turning_depends_only_on_distance(here: Point, there: Point, steps: 
   spec other = Couple(there, later)
   claim one.broom.x - here.x == other.broom.x - there.x
   claim one.broom.y - here.y == other.broom.y - there.y
+}
+
+// Whether an arm has gone a 48th of a turn clockwise, which swings its end by 0.170 of a tile.
+spec fn is_one_step_round(x: Int, y: Int, next_x: Int, next_y: Int) -> Bool {
+  168 * 168 < lengths.squared(next_x - x, next_y - y) < 172 * 172 and x * next_y > y * next_x
+}
+
+pub proof fn each_step_turns_alike(here: Point, there: Point, steps: Size, next: Size) {
+  require here.is_on_floor() and there.is_on_floor() and next == steps + 1
+
+  spec from = Couple(here, steps).arm()
+  spec to = Couple(there, next).arm()
+  claim is_one_step_round(from.x, from.y, to.x, to.y)
+
+  arms_are_evenly_spaced(steps % steps_per_bar)
+}
+
+proof fn arms_are_evenly_spaced(step: Int) {
+  require 0 <= step < steps_per_bar
+
+  spec next = (step + 1) % steps_per_bar
+  claim is_one_step_round(arms[step].x, arms[step].y, arms[next].x, arms[next].y) by { cases step }
 }

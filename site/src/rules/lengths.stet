@@ -1,6 +1,6 @@
 // Geometry for the claims. Lengths are compared by their squares, which are whole numbers.
 
-spec fn squared(across: Int, down: Int) -> Int { across * across + down * down }
+pub spec fn squared(across: Int, down: Int) -> Int { across * across + down * down }
 
 pub spec fn is_shorter(across: Int, down: Int, limit: Int) -> Bool {
   squared(across, down) < limit * limit
@@ -20,4 +20,9 @@ pub proof fn triangle(ax: Int, ay: Int, a: Int, bx: Int, by: Int, b: Int) {
     prove a * b > 0
     prove (a * b) * ((a + b) * (a + b) - squared(ax + bx, ay + by)) > 0
   }
+}
+
+pub proof fn sides_are_shorter(across: Int, down: Int, limit: Int) {
+  require limit > 0 and is_shorter(across, down, limit)
+  claim across.abs() < limit and down.abs() < limit
 }

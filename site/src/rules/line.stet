@@ -18,6 +18,7 @@ pub type Line { pub readonly plan: Plan, pub readonly points: List<Point> }
 pub fn Line.new(plan: Plan) -> Line { Line { plan, points: [plan.start] } }
 
 pub fn Line.steps(self) -> Size { @points.size - 1 }
+pub fn Line.length(self) -> Size { @steps() * stride }
 pub fn Line.steps_left(self) -> Int { @plan.max_steps() - @steps() }
 pub fn Line.tip(self) -> Point { @points[@steps()] }
 
@@ -26,39 +27,44 @@ pub fn Line.couple_at(self, step: Size) -> Couple {
   claim result.hands == @points[step]
 
   // Neither partner is ever swung into a wall or a table.
-  claim is_clear_of_walls(result.broom) and is_clear_of_walls(result.mop)
+  claim is_clear_of_walls(result.broom, 0) and is_clear_of_walls(result.mop, 0)
   claim every center in @plan.tables {
-    is_clear_of_table(result.broom, center) and is_clear_of_table(result.mop, center)
+    is_clear_of_table(result.broom, center, 0) and is_clear_of_table(result.mop, center, 0)
   } by {
-    arm_falls_short_of_table(result.hands, result.broom, center)
-    arm_falls_short_of_table(result.hands, result.mop, center)
+    arm_falls_short_of_table(result.hands, result.broom, center, couple.arm_length + 1, 0)
+    arm_falls_short_of_table(result.hands, result.mop, center, couple.arm_length + 1, 0)
   }
 
   Couple(@points[step], step)
 }
 
-spec fn is_clear_of_walls(partner: Point) -> Bool {
-  couple.head_radius <= partner.x <= grid.width - couple.head_radius
-    and couple.head_radius <= partner.y <= grid.height - couple.head_radius
+// In these, `leeway` is how far a partner's head may overlap what's in its way.
+pub spec fn is_clear_of_walls(partner: Point, leeway: Int) -> Bool {
+  apart = couple.head_radius - leeway
+  apart <= partner.x <= grid.width - apart and apart <= partner.y <= grid.height - apart
 }
 
-spec fn is_clear_of_table(partner: Point, center: Point) -> Bool {
-  not is_shorter(partner.x - center.x, partner.y - center.y, plan.table_radius + couple.head_radius)
+pub spec fn is_clear_of_table(partner: Point, center: Point, leeway: Int) -> Bool {
+  apart = plan.table_radius + couple.head_radius - leeway
+  not is_shorter(partner.x - center.x, partner.y - center.y, apart)
 }
 
-proof fn arm_falls_short_of_table(hands: Point, partner: Point, center: Point) {
-  require not is_shorter(hands.x - center.x, hands.y - center.y, plan.table_radius + plan.clearance)
-  require is_shorter(hands.x - partner.x, hands.y - partner.y, couple.arm_length + 1)
-  claim is_clear_of_table(partner, center)
+pub proof fn arm_falls_short_of_table(
+  hands: Point,
+  partner: Point,
+  center: Point,
+  arm: Int,
+  leeway: Int,
+) {
+  spec apart = plan.table_radius + couple.head_radius - leeway
 
-  lengths.triangle(
-    partner.x - center.x,
-    partner.y - center.y,
-    plan.table_radius + couple.head_radius,
-    hands.x - partner.x,
-    hands.y - partner.y,
-    couple.arm_length + 1,
-  )
+  require apart > 0 and arm > 0 and is_shorter(hands.x - partner.x, hands.y - partner.y, arm)
+  require not is_shorter(hands.x - center.x, hands.y - center.y, apart + arm)
+
+  claim is_clear_of_table(partner, center, leeway)
+
+  (across, down) = (partner.x - center.x, partner.y - center.y)
+  lengths.triangle(across, down, apart, hands.x - partner.x, hands.y - partner.y, arm)
 }
 
 // Whatever their shapes, two lines have turned the couple alike after the same distance.
