@@ -52,12 +52,26 @@ pub fn step_toward(edit line: Line, target: Point) -> Bool {
   for swerves in 0..=max_swerves {
     for side in [1, -1] {
       next = stride_from(tip, heading + F64(side * swerves) * swerve_angle)
+      if swerves > 0 and is_shuffling(line, next, target) { continue }
       is_nearer = next.distance_squared(target) < tip.distance_squared(target)
       if is_nearer and line.step_to(next) { return true }
     }
   }
 
   false
+}
+
+// A tip that's held off by a wall or a table is never within the slack of the pointer. It could
+// step to and fro there, and wind the couple on unseen. So it only turns back for a target that's
+// more than the slack ahead of it in the new direction.
+fn is_shuffling(line: Line, next: Point, target: Point) -> Bool {
+  if line.steps() == 0 { return false }
+  is_turning_back = dot_product(line.tip(), next, line.points[line.steps() - 1]) > 0
+  is_turning_back and dot_product(line.tip(), next, target) <= slack * stride
+}
+
+fn dot_product(origin: Point, one: Point, other: Point) -> Int {
+  (one.x - origin.x) * (other.x - origin.x) + (one.y - origin.y) * (other.y - origin.y)
 }
 
 fn stride_from(from: Point, heading: F64) -> Point {

@@ -1,5 +1,7 @@
 import ./helpers { dusty_room, straight_line }
 
+const room_with_table = dusty_room(bars: 24, tables: [Point { x: 8500, y: 5500 }])
+
 // Drags from the tip through each corner, and reports each leg in this many moves.
 fn drag_through(edit line: Line, corners: [(Int, Int)], moves: Int = 1) {
   var pointer = line.tip()
@@ -73,4 +75,41 @@ test "the line finds its way round a table" {
   var line = Line(dusty_room(tables: [Point { x: 8500, y: 5500 }]))
   press(edit line, Point { x: 14_500, y: 7500 })
   expect is_within(line.tip(), Point { x: 14_500, y: 7500 }, 50)
+}
+
+// How often the line turns by more than a right angle.
+fn turns_back(line: Line) -> Int {
+  var count = 0
+  for i in 2..line.points.size {
+    if is_within(line.points[i], line.points[i - 2], 139) { count += 1 }
+  }
+
+  count
+}
+
+test "a drag slides along a wall or round a table without shuffling, and as far at any speed" {
+  corners: List<(Int, Int)> = each([(4500, 1000), (14_000, 1000), (14_000, 5000)], [(14_500, 7500)])
+  var quick = Line(room_with_table), slow = Line(room_with_table)
+  drag_through(edit quick, corners)
+  drag_through(edit slow, corners, moves: each(2, 3, 7, 60, 900, 3000))
+  expect turns_back(quick) == 0 and turns_back(slow) == 0
+  expect quick.steps() == slow.steps() and quick.tip().x > 13_900
+  for step, point in quick.points { expect is_within(point, slow.points[step], 50) }
+}
+
+test "a hand that rests and shakes beyond a wall or over a table doesn't wind the couple on" {
+  (x, y) = each((5000, 500), (200, 10_800), (7500, 4200), (8500, 5500))
+  var line = Line(room_with_table)
+  shake = [(x + 80, y), (x, y + 80), (x - 80, y), (x, y - 80)]
+  drag_through(edit line, [(x, y)] + shake + shake)
+  settled = copy line
+  for _ in 0..20 { drag_through(edit line, shake) }
+
+  expect line.steps() == settled.steps() and settled.steps() > 30
+}
+
+test "a line that has slid along a wall can still be led back along it" {
+  var line = Line(dusty_room())
+  drag_through(edit line, [(2500, 500), (12_000, 500), (6000, 500)], moves: each(1, 60))
+  expect is_within(line.tip(), Point { x: 6000, y: 1601 }, 200) and turns_back(line) == 1
 }
