@@ -7,8 +7,9 @@ import ./line { Line }
 // The tip trails this far behind a drag, so that the shaking of a slow hand adds no distance.
 const slack = 400
 
-// A quick drag is reported in a few long moves, which are followed in pieces of this length.
-const piece_length = 20
+// A quick drag is reported in a few long moves, and a slow one in many short ones. Only the places
+// where they cross a mesh this fine are followed, and those are the same at any speed.
+const mesh_size = 20
 
 // A step that's blocked may swerve by a multiple of this angle, to slide along what's in the way.
 const swerve_angle = tau / 90.0
@@ -21,16 +22,34 @@ pub fn press(edit line: Line, pointer: Point) {
 
 // Follows a pointer that has moved. Going back along the line rubs it out.
 pub fn drag(edit line: Line, from: Point, to: Point) {
-  pieces = from.distance_squared(to).isqrt() / piece_length + 1
-  for piece in 1..=pieces {
-    pointer = Point {
-      x: from.x + (to.x - from.x) * piece / pieces,
-      y: from.y + (to.y - from.y) * piece / pieces,
-    }
-
+  for pointer in crossings(from, to) {
     while is_retracing(line, pointer) { line.rub_out(1) }
     approach(edit line, pointer, slack)
   }
+}
+
+// Where a move crosses the mesh, in order. Its start belongs to the move before it.
+fn crossings(from: Point, to: Point) -> List<Point> {
+  (across, down) = (to.x - from.x, to.y - from.y)
+  var places = List<Point>()
+  for x in mesh_lines(from.x, to.x) {
+    places.push(Point { x, y: from.y + (down * (x - from.x)).floor_div(across) })
+  }
+
+  for y in mesh_lines(from.y, to.y) {
+    places.push(Point { x: from.x + (across * (y - from.y)).floor_div(down), y })
+  }
+
+  places.sorted_by(place => place.distance_squared(from))
+}
+
+fn mesh_lines(from: Int, to: Int) -> List<Int> {
+  var lines = List<Int>()
+  for number in min(from, to).ceil_div(mesh_size)..=max(from, to).floor_div(mesh_size) {
+    if number * mesh_size != from { lines.push(number * mesh_size) }
+  }
+
+  lines
 }
 
 fn is_retracing(line: Line, pointer: Point) -> Bool {

@@ -113,3 +113,49 @@ test "a line that has slid along a wall can still be led back along it" {
   drag_through(edit line, [(2500, 500), (12_000, 500), (6000, 500)], moves: each(1, 60))
   expect is_within(line.tip(), Point { x: 6000, y: 1601 }, 200) and turns_back(line) == 1
 }
+
+// A straight part of a drag, as it's reported when it's slow: one small move, many times over.
+data Leg { across: i8, down: i8, moves: u8 }
+
+// Drags along the legs, as far as the floor's edge, and reports this many of their moves as one.
+fn drag_along(legs: [Leg], speed: Int) -> Line {
+  var line = Line(room_with_table)
+  var reported = room_with_table.start
+  var pointer = room_with_table.start
+  for leg in legs {
+    for move in 1..=Int(leg.moves) {
+      next = Point { x: pointer.x + leg.across, y: pointer.y + leg.down }
+      if next.is_on_floor() { pointer = next }
+      if move % speed == 0 or move == leg.moves {
+        drag(edit line, reported, pointer)
+        reported = pointer
+      }
+    }
+  }
+
+  line
+}
+
+test "any path of the pointer gives the very same line, however it's cut into moves" (
+  legs: [Leg; 6],
+) {
+  slow = drag_along(legs, 1)
+  for speed in [2, 7, 255] { expect drag_along(legs, speed) == slow }
+}
+
+test "a shaking hand soon stops adding distance, wherever it rests" (
+  places: [(u8, u8); 3],
+  shake: [(i8, i8); 4],
+) {
+  var line = Line(room_with_table)
+  corners = places.map(((x, y)) => (Int(x) * 66, Int(y) * 43))
+  drag_through(edit line, corners)
+  tremor = shake.map(((x, y)) => Point { x: corners[2].0 + x / 2, y: corners[2].1 + y / 2 })
+  var longest = 0
+  for round in 0..30 {
+    for i in 0..4 {
+      drag(edit line, tremor[i], tremor[(i + 1) % 4])
+      if round < 10 { longest = max(longest, line.steps()) } else { expect line.steps() <= longest }
+    }
+  }
+}
