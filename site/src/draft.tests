@@ -142,3 +142,23 @@ test "the meter has a piece for each bar, and empties from the right" {
     expect style.contains("width: {percent}%")
   }
 }
+
+test "a drag that slides round a table and along a wall leaves the same floor at any speed" {
+  set_time_limit(120s)
+  tab = open_game("/#cake")
+  moves = each(1, 12)
+  corners = [(2.5, 5.5), (8.5, 3.5), (11.0, 1.0), (14.0, 1.0)]
+  move_to(tab, 2.5, 5.5)
+  tab.pointer_down()
+  for i in 1..corners.size {
+    ((x, y), (next_x, next_y)) = (corners[i - 1], corners[i])
+    for move in 1..=moves {
+      share = F64(move) / F64(moves)
+      move_to(tab, x + (next_x - x) * share, y + (next_y - y) * share)
+      wait(100ms)
+    }
+  }
+
+  expect music(tab) == "8 bars and 1 beat of music left"
+  expect tally(tab) == "1 shining, 0 swept, 3 muddy, 4 dusty"
+}

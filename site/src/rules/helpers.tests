@@ -1,6 +1,7 @@
 import ./grid { Point }
 import ./line { Line }
 import ./plan { Plan }
+import ./steering
 import ./tile { Tile }
 
 // A room that's dusty all over, where the couple start halfway down the left side.
@@ -16,4 +17,21 @@ pub fn straight_line(plan: Plan, steps: Int) -> Line {
   }
 
   line
+}
+
+// Drags from the tip through each corner, and reports each leg in this many moves.
+pub fn drag_through(edit line: Line, corners: [(Int, Int)], moves: Int = 1) {
+  var pointer = line.tip()
+  for (x, y) in corners {
+    from = pointer
+    for move in 1..=moves {
+      to = Point {
+        x: from.x + (x - from.x) * move / moves,
+        y: from.y + (y - from.y) * move / moves,
+      }
+
+      steering.drag(edit line, pointer, to)
+      pointer = to
+    }
+  }
 }

@@ -1,14 +1,13 @@
-import ./helpers { straight_line }
+import ./helpers { drag_through, straight_line }
 import ./hint
 import ./line { Line }
 import ./score
-import ./steering
 
-test "tracing a room's hint wins three stars, with music to spare" {
+test "tracing a room's hint wins three stars, with music to spare, however slowly it's done" {
   room = all[each(0..8)]
   curve = hint.curve(room)
   var line = Line(room.plan)
-  for i in 1..curve.size { steering.drag(edit line, curve[i - 1], curve[i]) }
+  drag_through(edit line, curve.map(point => (point.x, point.y)), moves: each(1, 2, 7, 60))
 
   expect score.of_dance(line).stars() == 3
   expect score.of_dance(line).spare_beats >= 3

@@ -1,23 +1,6 @@
-import ./helpers { dusty_room, straight_line }
+import ./helpers { drag_through, dusty_room, straight_line }
 
 const room_with_table = dusty_room(bars: 24, tables: [Point { x: 8500, y: 5500 }])
-
-// Drags from the tip through each corner, and reports each leg in this many moves.
-fn drag_through(edit line: Line, corners: [(Int, Int)], moves: Int = 1) {
-  var pointer = line.tip()
-  for (x, y) in corners {
-    from = pointer
-    for move in 1..=moves {
-      to = Point {
-        x: from.x + (x - from.x) * move / moves,
-        y: from.y + (y - from.y) * move / moves,
-      }
-
-      drag(edit line, pointer, to)
-      pointer = to
-    }
-  }
-}
 
 test "a press leads the line there, unless it's on the tip" {
   var line = Line(dusty_room())
@@ -158,4 +141,48 @@ test "a shaking hand soon stops adding distance, wherever it rests" (
       if round < 10 { longest = max(longest, line.steps()) } else { expect line.steps() <= longest }
     }
   }
+}
+
+// The last two are arches, which lead the pointer where the hands can't go.
+type Curve = circle | wave | along_wall | round_table
+
+// Where the pointer is, when it has gone this share of the way.
+fn place_on(curve: Curve, share: F64) -> (Int, Int) {
+  angle = tau * share
+  (x, y) = match curve {
+    :circle => (5500.0 - 3000.0 * angle.cos(), 5500.0 - 3000.0 * angle.sin())
+    :wave => (2500.0 + 12_000.0 * share, 5500.0 - 2000.0 * (2.0 * angle).sin())
+    :along_wall => (8500.0 - 6000.0 * (angle / 2.0).cos(), 5500.0 - 5000.0 * (angle / 2.0).sin())
+    :round_table => (2500.0 + 12_000.0 * share, 5500.0 - 1800.0 * (angle / 2.0).sin())
+  }
+
+  (x.round().to_int_clamped(0, 17_000), y.round().to_int_clamped(0, 11_000))
+}
+
+fn drag_round(curve: Curve, moves: Size) -> Line {
+  var line = Line(if curve == :round_table { room_with_table } else { dusty_room() })
+  drag_through(edit line, List.filled_by(moves, i => place_on(curve, F64(i + 1) / F64(moves))))
+  line
+}
+
+test "a curve that arrives as 48 points or more gives the same line, to within a step" {
+  curve = each(Curve.circle, :wave, :along_wall, :round_table)
+  slow = drag_round(curve, 960)
+  quick = drag_round(curve, each(48, 60, 80, 120, 192, 320, 480))
+  expect (quick.steps() - slow.steps()).abs() <= 1 and slow.steps() > 120
+  expect turns_back(quick) == 0 and turns_back(slow) == 0
+  for step in 0..=min(quick.steps(), slow.steps()) {
+    expect is_within(quick.points[step], slow.points[step], 100)
+  }
+}
+
+test "the two arches do slide, for more than three tiles" {
+  expect drag_round(:along_wall, 48).points.count(point => point.y < 1620) > 30
+  center = room_with_table.tables[0]
+  expect drag_round(:round_table, 48).points.count(point => is_within(point, center, 2420)) > 30
+}
+
+test "a curve that arrives as only a few points has its bends cut, and so is shorter" {
+  expect [960, 20, 10].map(moves => drag_round(:circle, moves).steps()) == [184, 182, 179]
+  expect [960, 20, 10].map(moves => drag_round(:wave, moves).steps()) == [198, 194, 185]
 }
