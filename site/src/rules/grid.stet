@@ -1,5 +1,6 @@
 // Places on the floor. They're whole thousandths of a tile from its far left corner, so that a
 // dance comes out the same on every device.
+import ./lengths { is_shorter }
 
 pub const tile_size = 1000
 pub const columns = 17
@@ -26,8 +27,24 @@ pub fn center_of(tile: Int) -> Point {
 
 // Whether any part of the tile is nearer to this point than `radius`.
 pub fn Point.reaches(self, tile: Int, radius: Int) -> Bool {
+  spec left = tile % columns * tile_size
+  spec top = tile / columns * tile_size
+  claim if radius > 0 {
+    result == any x in left..=left + tile_size {
+      any y in top..=top + tile_size { is_shorter(@x - x, @y - y, radius) }
+    }
+  }
+
   center = center_of(tile)
   across = max((@x - center.x).abs() - tile_size / 2, 0)
   down = max((@y - center.y).abs() - tile_size / 2, 0)
+
+  // No part of the tile is nearer than this one.
+  spec near_x = @x.clamp(left, left + tile_size)
+  spec near_y = @y.clamp(top, top + tile_size)
+  prove is_shorter(@x - near_x, @y - near_y, radius) == is_shorter(across, down, radius)
+  prove every x in left..=left + tile_size { across * across <= (@x - x) * (@x - x) }
+  prove every y in top..=top + tile_size { down * down <= (@y - y) * (@y - y) }
+
   across < radius and down < radius and across * across + down * down < radius * radius
 }
