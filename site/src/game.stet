@@ -31,6 +31,10 @@ var next_beat = 0
 
 pub live room = rooms.all[@room_number]
 
+// The line on the floor always belongs to the room that's open, and no dance is an empty one.
+tested claim draft.path.plan == @room.plan
+tested claim @phase == :drawing or draft.path.steps() > 0
+
 pub live is_won = @phase == :finished
   and not @is_guest_dance
   and @room.has_stars()

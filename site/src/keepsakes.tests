@@ -1,5 +1,5 @@
 import test_tabs { css, open_tab, wait }
-import ./player { dance_through, draw, music, open_game }
+import ./player { dance_through, draw, enter, music, open_game }
 
 with test_tabs
 
@@ -34,6 +34,19 @@ test "watching a friend's dance doesn't lose the player's own line" {
   tab.back()
   tab.click("Stop")
   expect music(tab) == "3 bars of music left"
+}
+
+test "a friend's dance wins nothing when it's skipped or watched again, and can be passed on" {
+  address = link_to_a_perfect_dance()
+  tab = open_game(address)
+  for button in ["Skip to the end", "Watch again", "Skip to the end", "Copy link"] {
+    tab.click(button)
+  }
+
+  expect (tab.copied() else "").ends_with(address)
+  enter(tab, "The Long Way")
+  enter(tab, "First Steps")
+  expect music(tab) == "4 bars of music left" and tab.stored(:local, "records") is none
 }
 
 test "a damaged link says so, and opens its room" {
