@@ -97,5 +97,5 @@ proof fn arms_are_evenly_spaced(step: Int) {
   require 0 <= step < steps_per_bar
 
   spec next = (step + 1) % steps_per_bar
-  claim is_one_step_round(arms[step].x, arms[step].y, arms[next].x, arms[next].y) by { cases step }
+  claim is_one_step_round(arms[step].x, arms[step].y, arms[next].x, arms[next].y)
 }

@@ -13,12 +13,9 @@ pub proof fn triangle(ax: Int, ay: Int, a: Int, bx: Int, by: Int, b: Int) {
 
   if is_shorter(ax, ay, a) and is_shorter(bx, by, b) {
     weighted = b * squared(ax, ay) + a * squared(bx, by)
-    prove weighted < a * b * (a + b)
     prove squared(b * ax - a * bx, b * ay - a * by) >= 0
     prove a * b * squared(ax + bx, ay + by) <= (a + b) * weighted
     prove (a + b) * weighted < (a + b) * (a * b * (a + b))
-    prove a * b > 0
-    prove (a * b) * ((a + b) * (a + b) - squared(ax + bx, ay + by)) > 0
   }
 }
 

@@ -36,11 +36,6 @@ pub proof fn a_link_gives_back_its_room_and_line(number: Size, line: Line) {
     parse(fragment) == some(Link.dance(number, line))
   }
 
-  notation.a_line_reads_back(line)
   prove does_each_id_lead_home
   prove not rooms.all[number].id.has('/')
-  prove rooms.all.find_where(room => room.id == rooms.all[number].id) == number
-  prove if write(rooms.all[number], line) returns fragment {
-    fragment.cut('/').0 == rooms.all[number].id and fragment.cut('/').1 == notation.write(line)
-  }
 }

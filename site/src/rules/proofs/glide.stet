@@ -21,10 +21,6 @@ proof fn stays_inside(from: Point, to: Point, part: Int, radius: Int) {
   prove part * (stride - part) * lengths.squared(to.x - from.x, to.y - from.y) >= 0
   prove mixed(lengths.squared(from.x, from.y), lengths.squared(to.x, to.y), part)
     < stride * radius * radius
-  prove is_shorter(x, y, stride * radius)
-  prove is_shorter(-(x % stride), -(y % stride), 2 * stride)
-  lengths.triangle(x, y, stride * radius, -(x % stride), -(y % stride), 2 * stride)
-  prove is_shorter(x / stride * stride, y / stride * stride, stride * (radius + 2))
 }
 
 // If both ends of a short move are outside a large circle, it cuts in by 3 at most, and rounding
@@ -42,13 +38,9 @@ proof fn stays_outside(from: Point, to: Point, part: Int, center: Point, radius:
   mixed_length(from.x - center.x, from.y - center.y, to.x - center.x, to.y - center.y, part)
   prove 0 <= part * (stride - part) <= 2500
   prove part * (stride - part) * lengths.squared(to.x - from.x, to.y - from.y) <= 2500 * 172 * 172
-  prove mixed(
-    lengths.squared(from.x - center.x, from.y - center.y),
-    lengths.squared(to.x - center.x, to.y - center.y),
-    part,
-  ) >= stride * radius * radius
+
+  // That bounds the exact place, and the rounded one is next to it.
   prove not is_shorter(x - stride * center.x, y - stride * center.y, stride * (radius - 3))
-  prove is_shorter(x % stride, y % stride, 2 * stride)
   lengths.triangle(
     stride * (x / stride - center.x),
     stride * (y / stride - center.y),
