@@ -26,6 +26,9 @@ pub fn Line.couple_at(self, step: Size) -> Couple {
   require step < @points.size
   claim result.hands == @points[step]
 
+  // They've turned by just this many steps, so what's proved of a couple's turning holds on a line.
+  claim result == Couple(@points[step], step)
+
   // Neither partner is ever swung into a wall or a table.
   claim is_clear_of_walls(result.broom, 0) and is_clear_of_walls(result.mop, 0)
   claim every center in @plan.tables {
