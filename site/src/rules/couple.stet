@@ -79,7 +79,7 @@ pub proof fn turning_depends_only_on_distance(here: Point, there: Point, steps: 
 }
 
 // Whether an arm has gone a 48th of a turn clockwise, which swings its end by 0.170 of a tile.
-spec fn is_one_step_round(x: Int, y: Int, next_x: Int, next_y: Int) -> Bool {
+pub spec fn is_one_step_round(x: Int, y: Int, next_x: Int, next_y: Int) -> Bool {
   168 * 168 < lengths.squared(next_x - x, next_y - y) < 172 * 172 and x * next_y > y * next_x
 }
 

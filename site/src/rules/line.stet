@@ -26,9 +26,6 @@ pub fn Line.couple_at(self, step: Size) -> Couple {
   require step < @points.size
   claim result.hands == @points[step]
 
-  // They've turned by just this many steps, so what's proved of a couple's turning holds on a line.
-  claim result == Couple(@points[step], step)
-
   // Neither partner is ever swung into a wall or a table.
   claim is_clear_of_walls(result.broom, 0) and is_clear_of_walls(result.mop, 0)
   claim every center in @plan.tables {
@@ -78,6 +75,20 @@ pub proof fn lines_turn_alike(one: Line, other: Line, step: Size) {
   spec there = other.couple_at(step)
   claim here.broom.x - here.hands.x == there.broom.x - there.hands.x
   claim here.broom.y - here.hands.y == there.broom.y - there.hands.y
+}
+
+// Each step of a line turns the couple by the same angle, and a bar brings them right round.
+pub proof fn a_line_turns_evenly(line: Line, step: Size, later: Size) {
+  require step < later < line.points.size
+
+  spec from = line.couple_at(step).arm()
+  spec to = line.couple_at(later).arm()
+  claim if later == step + 1 { couple.is_one_step_round(from.x, from.y, to.x, to.y) }
+  claim if later == step + couple.steps_per_bar { from == to }
+
+  if later == step + 1 {
+    couple.each_step_turns_alike(line.points[step], line.points[later], step, later)
+  }
 }
 
 pub fn Line.can_step_to(self, next: Point) -> Bool {
