@@ -29,32 +29,84 @@ that had no dust can be swept and shined too, which adds to the pattern but not 
 The browser keeps your stars and best scores. Lines last until the page is reloaded, so copy a
 finished dance as a link to keep it or to show a friend.
 
+## What speed does to a line
+
+The couple's turn depends only on the line, and the line only on the path that the browser reports
+for the pointer. The same path gives the very same line, whether it arrives as a few long moves or
+as many short ones.
+
+But a browser reports the pointer about once a frame, and the page joins those points with straight
+legs. So a quick curve has its bends cut. Its line is shorter, and the couple turn that much less.
+Here's a circle with a radius of three tiles. A step is a tenth of a tile, and 48 make a bar.
+
+| The circle arrives as | At 60 frames a second, it took | Its line has |
+|-|-|-|
+| 960 points | 16 seconds | 184 steps |
+| 48 points or more | 0.8 seconds or more | the same, to within a step |
+| 20 points | a third of a second | 182 steps |
+| 10 points | a sixth of a second | 179 steps |
+
+Tighter bends lose more. And at any speed, the least difference between two paths can decide whether
+a hairpin rubs the line out, or whether a drag across the middle of a table gets round it. The
+forecast and the dance both use the line that's shown.
+
 ## The rules that it keeps
 
-These are proved, for every call that returns, of the code in `site/src/rules/`:
+### Proved
+
+These are proved, for every call that returns, of the code in `site/src/rules/`. Under each is
+where its proof stops.
 
 - **Each tile follows the exact order of its touches.** At every step of a dance, a tile is what
   its touches so far have made it. A dusty tile is muddy exactly when the mop came first, and shines
   exactly when the broom came first and the mop came later. A swept or shining tile is never
-  spoiled. The partners never touch one tile at the same step, so there are no ties.
-- **The partners are always opposite,** at arm's length from their hands, at every step.
+  spoiled. A partner touches just the tiles that are partly under its head, and the two never touch
+  one tile at the same step, so there are no ties.
+  - Touches are counted at whole steps. A head that grazes a corner between two steps leaves it be.
+- **The partners are always exactly opposite,** both at the steps and as they glide between them.
+  They're at arm's length, to a thousandth of a tile at a step and a hundredth in between. At each
+  step, the gliding couple are just where the floor is being cleaned.
+  - The painting code is handed those places. What it paints there is only tested.
 - **Turning depends only on distance.** Every step of a line is a tenth of a tile, to within one
-  percent. Any two lines have turned the couple alike after the same number of steps, and the turn
-  repeats with each bar.
-- A line never outlasts its music, and no step swings a partner into a wall.
-- Two stars need every scored tile to be swept or shining, and three need them all to shine.
-- Recording a dance never lowers a best score or takes away a star.
+  percent, and turns the couple clockwise by a 48th of a turn, to within two percent. The turn
+  repeats exactly with each bar. Any two lines have turned the couple alike after the same distance,
+  even partway through a step.
+  - This starts from a line. Turning a drag into one is only tested.
+- **A line never outlasts its music, and no partner's head goes into a wall or a table,** from the
+  start onward. Between steps, that's to within a hundredth of a tile.
+  - That a drag finds its way along a wall or round a table is only tested.
+- **A line scores just what it earned.** Each of the room's dusty tiles is scored once, as the whole
+  dance left it, and no other tile is. All three stars, the bonus and the total are exactly those
+  under "How to play", going by who touched each tile first.
+  - What the panel shows is only tested.
+- **Recording a dance keeps the better of the room's record and what the line earned,** for the
+  score and the stars separately, and changes no other room's. A room that offers no stars gives
+  none. The compiler checks that the page only records from `game.finish`.
+  - It's only tested that a friend's dance isn't recorded, and that the browser keeps the records.
+    Saved records that are well formed are believed, so a player can edit their own.
+- **A link gives back its room and its line,** for any line of a step or more. Whatever a link says,
+  reading it can't panic, and any dance that it gives keeps its room's rules.
+  - This is about the text after the `#`. Copying and opening it are only tested.
 
-These are only tested:
+### Checked as it runs
 
-- Which tiles a partner's head reaches, and that the couple turn evenly, once in a bar. Random
-  dances are compared with a plain model that does its own geometry.
-- Turning a drag into steps. A straight drag gives the very same line at each speed that's tried,
-  and one with corners gives the same line to within a twentieth of a tile.
-- Keeping clear of tables, picking out the tiles to score, and adding up the points.
-- That tracing each room's hint exactly wins three stars, and that a link gives back its line.
+- A dance is only recorded under the room whose plan it was danced on.
+- Saved stars are from 0 to 3. If not, the page starts with no records.
+- A room's tables are on the floor, and the couple have space at its start. The rooms are constants,
+  so a bad one stops the build.
+
+### Only tested
+
+- **Speed.** Random paths, in a room with a table, give the very same line at four speeds. A circle,
+  a wave, a curve along a wall and one round a table give the same line to within a step, from 48
+  points to 960. A hand that rests and shakes soon stops adding distance, wherever it is.
+- Tracing each room's hint exactly wins three stars, at four speeds.
+- Links are spelled as they always have been, so old ones still open.
+- The line on the floor is the open room's. That's tried after every event of every page test.
 - The page: what the canvas and the panel show, Undo, interrupted gestures, saving, and a phone's
   layout. Tests check which notes are played, but nobody has listened to them.
+
+Beside the proofs, random dances are compared with a plain model that does its own geometry.
 
 ## The code
 
