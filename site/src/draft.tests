@@ -162,3 +162,17 @@ test "a drag that slides round a table and along a wall leaves the same floor at
   expect music(tab) == "8 bars and 1 beat of music left"
   expect tally(tab) == "1 shining, 0 swept, 3 muddy, 4 dusty"
 }
+
+test "a drag that runs off the floor and up the wall leaves the same floor at any speed" {
+  set_time_limit(120s)
+  tab = open_game("/#encore")
+  moves = each(12, 1)
+  move_to(tab, 8.5, 5.5)
+  tab.pointer_down()
+  for move in 1..=moves {
+    share = F64(move) / F64(moves)
+    move_to(tab, 8.5 + 6.0 * share, 5.5 - 7.8 * share)
+  }
+
+  expect tally(tab) == "6 shining, 14 swept, 19 muddy, 148 dusty"
+}
