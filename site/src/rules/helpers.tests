@@ -4,6 +4,9 @@ import ./plan { Plan }
 import ./steering
 import ./tile { Tile }
 
+// A straight part of a drag, as it's reported when it's slow: one small move, many times over.
+pub data Leg { across: i8, down: i8, moves: u8 }
+
 // A room that's dusty all over, where the couple start halfway down the left side.
 pub fn dusty_room(bars: u8 = 8, tables: [Point] = []) -> Plan {
   Plan { tiles: List.filled(187, Tile.dusty), start: Point { x: 2500, y: 5500 }, tables, bars }

@@ -1,4 +1,4 @@
-import ./helpers { drag_through, dusty_room, straight_line }
+import ./helpers { Leg, drag_through, dusty_room, straight_line }
 
 const room_with_table = dusty_room(bars: 24, tables: [Point { x: 8500, y: 5500 }])
 
@@ -96,9 +96,6 @@ test "a line that has slid along a wall can still be led back along it" {
   drag_through(edit line, [(2500, 500), (12_000, 500), (6000, 500)], moves: each(1, 60))
   expect is_within(line.tip(), Point { x: 6000, y: 1601 }, 200) and turns_back(line) == 1
 }
-
-// A straight part of a drag, as it's reported when it's slow: one small move, many times over.
-data Leg { across: i8, down: i8, moves: u8 }
 
 // Drags along the legs, as far as the floor's edge, and reports this many of their moves as one.
 fn drag_along(legs: [Leg], speed: Int) -> Line {
