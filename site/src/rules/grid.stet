@@ -13,6 +13,10 @@ pub data Point { x: Int, y: Int }
 
 pub fn Point.is_on_floor(self) -> Bool { 0 <= @x <= width and 0 <= @y <= height }
 
+pub fn Point.nearest_on_floor(self) -> Point {
+  Point { x: @x.clamp(0, width), y: @y.clamp(0, height) }
+}
+
 pub fn Point.distance_squared(self, other: Point) -> Int {
   (@x - other.x) * (@x - other.x) + (@y - other.y) * (@y - other.y)
 }

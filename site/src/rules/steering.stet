@@ -16,13 +16,16 @@ const swerve_angle = tau / 90.0
 const max_swerves = 21
 
 // Leads the line to a place that was pressed, unless the press just takes hold of its tip.
-pub fn press(edit line: Line, pointer: Point) {
+pub fn press(edit line: Line, place: Point) {
+  pointer = place.nearest_on_floor()
   if not is_within(line.tip(), pointer, slack) { approach(edit line, pointer, stride / 2) }
 }
 
 // Follows a pointer that has moved. Going back along the line rubs it out.
 pub fn drag(edit line: Line, from: Point, to: Point) {
-  for pointer in crossings(from, to) {
+  for place in crossings(from, to) {
+    // Moving `to` onto the floor instead would bend a long move more than several short ones.
+    pointer = place.nearest_on_floor()
     while is_retracing(line, pointer) { line.rub_out(1) }
     approach(edit line, pointer, slack)
   }
