@@ -1,0 +1,126 @@
+#!/usr/bin/env node
+// Draws on the built page in Chromium, slowly and then quickly, and expects the same line. A quick
+// hand makes several moves in one frame, which the browser joins into one event. A page test can't
+// make that happen.
+import assert from "node:assert/strict";
+import { spawn } from "node:child_process";
+import { once } from "node:events";
+import { mkdtemp, readFile, rm } from "node:fs/promises";
+import { createServer } from "node:http";
+import { tmpdir } from "node:os";
+import { extname, join } from "node:path";
+import { setTimeout as sleep } from "node:timers/promises";
+
+const { SITE, PORT, URL: address, CHROME_PATH, CHROME } = process.env;
+const types = {
+  ".html": "text/html",
+  ".js": "text/javascript",
+  ".css": "text/css",
+  ".wasm": "application/wasm",
+};
+
+const server = createServer(async (request, response) => {
+  const file = join(SITE, request.url === "/" ? "index.html" : request.url);
+  const body = await readFile(file).catch(() => null);
+  response.writeHead(body ? 200 : 404, { "content-type": types[extname(file)] ?? "text/plain" });
+  response.end(body);
+}).listen(Number(PORT), "127.0.0.1");
+
+// This only opens the project's own page, and Chromium's sandbox won't start in most containers.
+const profile = await mkdtemp(join(tmpdir(), "waltz-"));
+const chromium = spawn(
+  CHROME_PATH || CHROME || "chromium",
+  ["--headless", "--no-sandbox", "--remote-debugging-pipe", `--user-data-dir=${profile}`],
+  { stdio: ["ignore", "ignore", "ignore", "pipe", "pipe"], timeout: 240_000 },
+);
+
+// Chromium's messages are JSON, each followed by a zero byte.
+const waiting = [];
+let unread = "";
+let sessionId;
+chromium.stdio[4].setEncoding("utf8").on("data", text => {
+  const messages = (unread + text).split("\0");
+  unread = messages.pop();
+  for (const message of messages.map(JSON.parse)) waiting[message.id]?.(message);
+});
+
+const has_exited = once(chromium, "exit");
+
+async function send(method, params) {
+  const reply = new Promise(resolve => waiting.push(resolve));
+  chromium.stdio[3].write(JSON.stringify({ id: waiting.length - 1, sessionId, method, params }) + "\0");
+  const { result, error } = await Promise.race([reply, has_exited]);
+  assert(result, `${method} failed: ${error?.message ?? "Chromium has gone"}`);
+  return result;
+}
+
+async function evaluate(expression) {
+  return (await send("Runtime.evaluate", { expression, returnByValue: true })).result.value;
+}
+
+async function until(expression) {
+  while (!(await evaluate(expression))) await sleep(20);
+}
+
+function mouse(step, { x, y }) {
+  const type = { down: "mousePressed", move: "mouseMoved", up: "mouseReleased" }[step];
+  return send("Input.dispatchMouseEvent", { type, x, y, button: "left" });
+}
+
+// Draws through these places, which are in tiles, with this many moves in each frame. Returns the
+// floor that the line would leave, and how many events the page was sent.
+async function draw(pointer, places, moves_per_frame) {
+  await evaluate(`[...document.querySelectorAll("button")].find(b => b.innerText == "Clear").click()`);
+  await until(`document.querySelector(".music").innerText.startsWith("24 bars")`);
+  await evaluate(`window.events = 0; window.onpointermove = () => { events += 1 }`);
+  const box = await evaluate(`document.querySelector("#floor").getBoundingClientRect().toJSON()`);
+  const pixels = places.map(([x, y]) => ({
+    x: Math.round(box.x + ((x + 0.5) * box.width) / 18),
+    y: Math.round(box.y + ((y + 2.5) * box.width) / 18),
+  }));
+
+  await pointer("down", pixels[0]);
+  for (let i = 1; i < pixels.length; i += moves_per_frame) {
+    // Keeping the page busy holds the frame open until all of its moves have come.
+    if (moves_per_frame > 1) evaluate(`for (const end = Date.now() + 100; Date.now() < end; );`);
+    await Promise.all(pixels.slice(i, i + moves_per_frame).map(pixel => pointer("move", pixel)));
+  }
+
+  await pointer("up", pixels.at(-1));
+  await evaluate(`window.has_drawn = false; requestAnimationFrame(() => { has_drawn = true })`);
+  await until("has_drawn");
+  return evaluate(`({
+    events,
+    music: [...document.querySelectorAll(".bars div div")].map(bar => bar.style.width).join(),
+    tiles: document.querySelector(".tally ul").textContent,
+  })`);
+}
+
+async function expect_the_same_line(name, pointer, places, moves_per_frame) {
+  const { events: _, ...slow } = await draw(pointer, places, 1);
+  const { events, ...quick } = await draw(pointer, places, moves_per_frame);
+  assert(!slow.music.endsWith("100%"), `${name}: nothing was drawn`);
+  assert(events < places.length - 1, `${name}: the browser didn't join any moves`);
+  assert.deepEqual(quick, slow, `${name}: it's ${quick.tiles} quickly, but ${slow.tiles} slowly`);
+}
+
+try {
+  const { targetId } = await send("Target.createTarget", { url: `${address}/#encore` });
+  ({ sessionId } = await send("Target.attachToTarget", { targetId, flatten: true }));
+  const window = { width: 1000, height: 600, deviceScaleFactor: 1, mobile: false };
+  await send("Emulation.setDeviceMetricsOverride", window);
+  await until(`document.querySelector("h2")?.innerText == "9. Encore"`);
+
+  const circle = Array.from({ length: 49 }, (_, i) => {
+    const angle = (2 * Math.PI * i) / 48;
+    return [11.5 - 3 * Math.cos(angle), 5.5 - 3 * Math.sin(angle)];
+  });
+
+  await expect_the_same_line("a circle", mouse, circle, 8);
+} finally {
+  sessionId = undefined;
+  server.close();
+  await send("Browser.close").catch(() => {});
+  await has_exited;
+  await rm(profile, { recursive: true, force: true, maxRetries: 5 });
+}
