@@ -67,6 +67,25 @@ function mouse(step, { x, y }) {
   return send("Input.dispatchMouseEvent", { type, x, y, button: "left" });
 }
 
+function finger(step, pixel) {
+  const type = { down: "touchStart", move: "touchMove", up: "touchEnd" }[step];
+  return send("Input.dispatchTouchEvent", { type, touchPoints: step === "up" ? [] : [pixel] });
+}
+
+// A path that wanders off from the couple's hands. The same seed gives the same path.
+function scribble(seed) {
+  const random = () => (seed = (seed * 48271) % 2147483647) / 2147483647;
+  const places = [[8.5, 5.5]];
+  let heading = 0;
+  while (places.length < 40) {
+    const [x, y] = places.at(-1);
+    heading += 2 * random() - 1;
+    places.push([x + 0.6 * Math.cos(heading), y + 0.6 * Math.sin(heading)]);
+  }
+
+  return places;
+}
+
 // Draws through these places, which are in tiles, with this many moves in each frame. Returns the
 // floor that the line would leave, and how many events the page was sent.
 async function draw(pointer, places, moves_per_frame) {
@@ -117,6 +136,13 @@ try {
   });
 
   await expect_the_same_line("a circle", mouse, circle, 8);
+
+  for (const pointer of [mouse, finger]) {
+    for (const moves_per_frame of [3, 6, 13, 39]) {
+      const name = `a ${pointer.name} that makes ${moves_per_frame} moves a frame`;
+      await expect_the_same_line(name, pointer, scribble(7919 * moves_per_frame), moves_per_frame);
+    }
+  }
 } finally {
   sessionId = undefined;
   server.close();
