@@ -31,20 +31,22 @@ finished dance as a link to keep it or to show a friend.
 
 ## What speed does to a line
 
-The couple's turn depends only on the line, and the line only on the path that the browser reports
-for the pointer. The same path gives the very same line, whether it arrives as a few long moves or
-as many short ones.
+The couple's turn depends only on the line, and the line only on the path that the mouse or the
+finger reports. The same path gives the very same line, whether it arrives as a few long moves or as
+many short ones, and however many of them come in one frame.
 
-But a browser reports the pointer about once a frame, and the page joins those points with straight
-legs. So a quick curve has its bends cut. Its line is shorter, and the couple turn that much less.
-Here's a circle with a radius of three tiles. A step is a tenth of a tile, and 48 make a bar.
+But a device only reports so often, and the page joins its points with straight legs. So a very
+quick curve has its bends cut. Its line is shorter, and the couple turn that much less. Here's a
+circle with a radius of three tiles. A step is a tenth of a tile, and 48 make a bar.
 
-| The circle arrives as | At 60 frames a second, it took | Its line has |
+| The circle arrives as | With an ordinary mouse, at 125 points a second | Its line has |
 |-|-|-|
-| 960 points | 16 seconds | 184 steps |
-| 48 points or more | 0.8 seconds or more | the same, to within a step |
-| 20 points | a third of a second | 182 steps |
-| 10 points | a sixth of a second | 179 steps |
+| 960 points | 8 seconds | 184 steps |
+| 48 points or more | 0.4 seconds or more | the same, to within a step |
+| 20 points | a sixth of a second | 182 steps |
+| 10 points | a twelfth of a second | 179 steps |
+
+A browser that lacks `getCoalescedEvents` only gives one point in each frame.
 
 Tighter bends lose more. And at any speed, the least difference between two paths can decide whether
 a hairpin rubs the line out, or whether a drag across the middle of a table gets round it. The
@@ -97,9 +99,11 @@ where its proof stops.
 
 ### Only tested
 
-- **Speed.** Random paths, in a room with a table, give the very same line at four speeds. A circle,
-  a wave, a curve along a wall and one round a table give the same line to within a step, from 48
-  points to 960. A hand that rests and shakes soon stops adding distance, wherever it is.
+- **Speed.** Random paths, in a room with a table and off its floor, give the very same line at four
+  speeds. A circle, a wave, a curve along a wall and one round a table give the same line to within
+  a step, from 48 points to 960. A hand that rests and shakes soon stops adding distance, wherever
+  it is. In Chromium, scribbles by mouse and by finger leave the same tally and as much music,
+  with up to 39 moves in a frame.
 - Tracing each room's hint exactly wins three stars, at four speeds.
 - Links are spelled as they always have been, so old ones still open.
 - The line on the floor is the open room's. That's tried after every event of every page test.

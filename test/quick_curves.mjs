@@ -11,7 +11,7 @@ import { tmpdir } from "node:os";
 import { extname, join } from "node:path";
 import { setTimeout as sleep } from "node:timers/promises";
 
-const { SITE, PORT, URL: address, CHROME_PATH, CHROME } = process.env;
+const { SITE, CHROME_PATH, CHROME } = process.env;
 const types = {
   ".html": "text/html",
   ".js": "text/javascript",
@@ -24,7 +24,10 @@ const server = createServer(async (request, response) => {
   const body = await readFile(file).catch(() => null);
   response.writeHead(body ? 200 : 404, { "content-type": types[extname(file)] ?? "text/plain" });
   response.end(body);
-}).listen(Number(PORT), "127.0.0.1");
+}).listen(0, "127.0.0.1");
+
+await once(server, "listening");
+const address = `http://127.0.0.1:${server.address().port}`;
 
 // This only opens the project's own page, and Chromium's sandbox won't start in most containers.
 const profile = await mkdtemp(join(tmpdir(), "waltz-"));

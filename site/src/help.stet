@@ -14,7 +14,7 @@ pub view Help(on.close) {
       "You draw the path of the couple’s joined hands. The "<b class="broom">"broom"</b>" and the "
       <b class="mop">"mop"</b>
       " circle it once in each bar, which is the distance between two large "
-      "dots. Your speed makes no difference, but half a bar more of line swaps who arrives first."
+      "dots. Only the line’s length turns them, so half a bar more swaps who arrives first."
     </p>
     <p>
       "Drag or click to draw, in as many strokes as you like. Drag back along the line to rub it out."

@@ -27,7 +27,7 @@ pub view Stage() {
     on.pointerdown={
       if event.button == 0 and game.phase == :drawing { draft.press(event.id, point_of(event)) }
     }
-    on.pointermove={draft.drag(event.id, point_of(event))}
+    on.pointermove={for place in places_passed(event) { draft.drag(event.id, place) }}
     on.pointerup={draft.lift(event.id)}
     on.pointercancel={draft.lift(event.id)}
     on.contextmenu={if game.phase == :drawing { event.prevent_default() }}
@@ -36,6 +36,18 @@ pub view Stage() {
 }
 
 fn point_of(event: PointerEvent) -> Point { frame.point_under(event.x, event.y, event.width) }
+
+// The browser joins all of a frame's moves into one event, so going straight to the last would cut
+// the bends of a quick hand. Some browsers don't give the others.
+fn places_passed(event: PointerEvent) -> List<Point> {
+  joined = browser.event_of(event.handle)?.as<browser.PointerEvent>()
+    else panic("this isn't a pointer's event")
+  moves = if joined.supports("getCoalescedEvents") { joined.get_coalesced_events() } else { [] }
+  if moves.is_empty() { return [point_of(event)] }
+
+  (left, top) = (event.client_x - event.x, event.client_y - event.y)
+  moves.map(move => frame.point_under(move.client_x - left, move.client_y - top, event.width))
+}
 
 fn animate(canvas: HTMLCanvasElement) {
   pen = canvas.get_context("2d") else return
