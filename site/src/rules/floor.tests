@@ -1,6 +1,8 @@
 import math { tau }
 import ./grid { Point }
 import ./helpers { dusty_room, straight_line }
+import ./rooms
+import ./steering
 
 fn wander(edit line: Line, degrees: Int, steps: Int) {
   angle = F64(degrees) * tau / 360.0
@@ -32,6 +34,22 @@ test "an approach that's half a bar longer changes who arrives first" {
   }
 
   expect swapped > 30
+}
+
+// The three dusty tiles of The Long Way, after a click here and another at the far end.
+fn long_way_by(x: Int, y: Int) -> List<Tile> {
+  var line = Line(rooms.all[1].plan)
+  steering.press(edit line, Point { x, y })
+  steering.press(edit line, Point { x: 14_500, y: 5500 })
+  at_end(line)[77..80]
+}
+
+test "a mop that crosses a dusty corner between two steps muddies the tile" {
+  expect long_way_by(3100, 6900) == [:muddy, :shining, :shining]
+}
+
+test "a broom that crosses a dusty corner between two steps saves the tile from the mop" {
+  expect long_way_by(4000, 3000) == [:muddy, :shining, :swept]
 }
 
 // A plain model of one tile, which does its own geometry and just notes when each partner came.
