@@ -1,8 +1,9 @@
 // What a dance along a line does to the floor.
-import ./couple { Couple }
+import ./couple { Couple, stride }
 import ./grid
 import ./line { Line }
 import ./tile { Partner, Tile, after, touched }
+import ./touch { is_seen_on }
 
 // Who touches this tile at each of the line's first points, in order.
 spec fn touches(line: Line, index: Int, point_count: Size) -> [Partner] {
@@ -38,6 +39,39 @@ pub fn partway(line: Line, point_count: Size) -> List<Tile> {
 // Who touches this tile in the whole dance, in order.
 pub spec fn all_touches(line: Line, index: Int) -> [Partner] {
   if 0 <= index < grid.tile_count { touches(line, index, line.points.size) } else { [] }
+}
+
+// A partner touches a tile if its head is ever seen over it, however briefly, and not otherwise.
+pub proof fn what_is_seen_is_counted(line: Line, index: Int, partner: Partner, point_count: Size) {
+  require 0 <= index < grid.tile_count and point_count <= line.points.size
+  claim touches(line, index, point_count).has(partner)
+    == any distance in 0..=(point_count - 1) * stride { is_seen_on(line, distance, partner, index) }
+
+  if point_count > 0 {
+    what_is_seen_is_counted(line, index, partner, point_count - 1)
+  }
+}
+
+// Whoever is seen over a tile before anyone else has been is the one who gets there first.
+pub proof fn first_seen_is_first(
+  line: Line,
+  index: Int,
+  partner: Partner,
+  distance: Size,
+  point_count: Size,
+) {
+  require 0 <= index < grid.tile_count and point_count <= line.points.size
+  require distance <= line.length() and is_seen_on(line, distance, partner, index)
+  require every earlier in 0..distance {
+    not is_seen_on(line, earlier, :broom, index) and not is_seen_on(line, earlier, :mop, index)
+  }
+
+  claim touches(line, index, point_count).first()
+    == if distance <= (point_count - 1) * stride { some(partner) } else { none }
+
+  if point_count > 0 {
+    first_seen_is_first(line, index, partner, distance, point_count - 1)
+  }
 }
 
 pub fn at_end(line: Line) -> List<Tile> {

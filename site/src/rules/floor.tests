@@ -52,17 +52,40 @@ test "a broom that crosses a dusty corner between two steps saves the tile from 
   expect long_way_by(4000, 3000) == [:muddy, :shining, :swept]
 }
 
-// A plain model of one tile, which does its own geometry and just notes when each partner came.
-fn model(points: [Point], column: Int, row: Int) -> Tile {
-  var brooms = List<Int>(), mops = List<Int>()
-  for step, hands in points {
-    angle = F64(step % 48) * tau / 48.0
-    (dx, dy) = ((1300.0 * angle.cos()).round(), (1300.0 * angle.sin()).round())
-    if is_over(F64(hands.x) + dx, F64(hands.y) + dy, column, row) { brooms.push(step) }
-    if is_over(F64(hands.x) - dx, F64(hands.y) - dy, column, row) { mops.push(step) }
-  }
+// Where the broom and the mop are at each thousandth of a tile along the line.
+fn tracks(line: Line) -> List<(Point, Point)> {
+  List.filled_by(line.length() + 1, distance => {
+    (step, part) = (distance / 100, distance % 100)
+    next = min(step + 1, line.steps())
+    hands = mix(line.points[step], line.points[next], part)
+    arm = mix(arm_at(step), arm_at(next), part)
+    (
+      Point { x: hands.x + arm.x, y: hands.y + arm.y },
+      Point { x: hands.x - arm.x, y: hands.y - arm.y },
+    )
+  })
+}
 
-  match (brooms.first(), mops.first()) {
+fn arm_at(step: Int) -> Point {
+  angle = F64(step % 48) * tau / 48.0
+  Point {
+    x: (1300.0 * angle.cos()).round().to_int_clamped(-1300, 1300),
+    y: (1300.0 * angle.sin()).round().to_int_clamped(-1300, 1300),
+  }
+}
+
+fn mix(from: Point, to: Point, percent: Int) -> Point {
+  Point {
+    x: (100 * from.x + percent * (to.x - from.x)) / 100,
+    y: (100 * from.y + percent * (to.y - from.y)) / 100,
+  }
+}
+
+// A plain model of one tile, which does its own geometry and just notes when each partner came.
+fn model(places: [(Point, Point)], column: Int, row: Int) -> Tile {
+  first_broom = places.find_where(place => is_over(place.0, column, row))
+  first_mop = places.find_where(place => is_over(place.1, column, row))
+  match (first_broom, first_mop) {
     (none, none) => :dusty
     (some(_), none) => :swept
     (none, some(_)) => :muddy
@@ -70,15 +93,16 @@ fn model(points: [Point], column: Int, row: Int) -> Tile {
   }
 }
 
-fn is_over(x: F64, y: F64, column: Int, row: Int) -> Bool {
-  dx = x - x.clamp(F64(column * 1000), F64(column * 1000 + 1000))
-  dy = y - y.clamp(F64(row * 1000), F64(row * 1000 + 1000))
-  dx * dx + dy * dy < 300.0 * 300.0
+fn is_over(head: Point, column: Int, row: Int) -> Bool {
+  dx = head.x - head.x.clamp(column * 1000, column * 1000 + 1000)
+  dy = head.y - head.y.clamp(row * 1000, row * 1000 + 1000)
+  dx * dx + dy * dy < 300 * 300
 }
 
 test "any dance leaves the floor that a plain model gives" (legs: [(u8, u8); 6]) {
   var line = Line(dusty_room())
   for (heading, steps) in legs { wander(edit line, Int(heading) * 7, steps % 40) }
 
-  expect at_end(line) == List.filled_by(187, index => model(line.points, index % 17, index / 17))
+  places = tracks(line)
+  expect at_end(line) == List.filled_by(187, index => model(places, index % 17, index / 17))
 }
