@@ -62,13 +62,14 @@ where its proof stops.
 - **Each tile follows the exact order of its touches.** At every step of a dance, a tile is what
   its touches so far have made it. A dusty tile is muddy exactly when the mop came first, and shines
   exactly when the broom came first and the mop came later. A swept or shining tile is never
-  spoiled. A partner touches just the tiles that are partly under its head, and the two never touch
-  one tile at the same step, so there are no ties.
-  - Touches are counted at whole steps. A head that grazes a corner between two steps leaves it be.
+  spoiled. A partner touches just the tiles that pass partly under its head as it glides, however
+  briefly, and whoever is seen over a tile first gets there first. The two never touch one tile in
+  the same step, so there are no ties.
+  - A head counts as a circle 0.6 of a tile across, at every thousandth of a tile along the line.
+    That the page shows the floor for the right step is only tested.
 - **The partners are always exactly opposite,** both at the steps and as they glide between them.
-  They're at arm's length, to a thousandth of a tile at a step and a hundredth in between. At each
-  step, the gliding couple are just where the floor is being cleaned.
-  - The painting code is handed those places. What it paints there is only tested.
+  They're at arm's length, to a thousandth of a tile at a step and a hundredth in between.
+  - The painting code is handed the same places that clean the floor. What it paints there is only tested.
 - **Turning depends only on distance.** Every step of a line is a tenth of a tile, to within one
   percent, and turns the couple clockwise by a 48th of a turn, to within two percent. The turn
   repeats exactly with each bar. Any two lines have turned the couple alike after the same distance,

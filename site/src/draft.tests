@@ -174,5 +174,5 @@ test "a drag that runs off the floor and up the wall leaves the same floor at an
     move_to(tab, 8.5 + 6.0 * share, 5.5 - 7.8 * share)
   }
 
-  expect tally(tab) == "6 shining, 14 swept, 19 muddy, 148 dusty"
+  expect tally(tab) == "6 shining, 15 swept, 20 muddy, 146 dusty"
 }

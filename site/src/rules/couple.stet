@@ -98,4 +98,20 @@ proof fn arms_are_evenly_spaced(step: Int) {
 
   spec next = (step + 1) % steps_per_bar
   claim is_one_step_round(arms[step].x, arms[step].y, arms[next].x, arms[next].y)
+  claim is_well_to_one_side(arms[step].x, arms[step].y, arms[next].x, arms[next].y)
+}
+
+// All through a step, the broom is well to one side of the hands, or well above or below them.
+pub spec fn is_well_to_one_side(x: Int, y: Int, next_x: Int, next_y: Int) -> Bool {
+  min(x, next_x) > 900 or max(x, next_x) < -900 or min(y, next_y) > 900 or max(y, next_y) < -900
+}
+
+pub proof fn a_step_keeps_them_apart(here: Point, there: Point, steps: Size, next: Size) {
+  require here.is_on_floor() and there.is_on_floor() and steps <= next <= steps + 1
+
+  spec from = Couple(here, steps).arm()
+  spec to = Couple(there, next).arm()
+  claim is_well_to_one_side(from.x, from.y, to.x, to.y)
+
+  arms_are_evenly_spaced(steps % steps_per_bar)
 }

@@ -1,17 +1,17 @@
 // What a dance along a line does to the floor.
-import ./couple { Couple, stride }
+import ./couple { stride }
 import ./grid
 import ./line { Line }
 import ./tile { Partner, Tile, after, touched }
 import ./touch { is_seen_on }
 
-// Who touches this tile at each of the line's first points, in order.
+// Who touches this tile on the way to each of the line's first points, in order.
 spec fn touches(line: Line, index: Int, point_count: Size) -> [Partner] {
-  require point_count <= line.points.size
+  require point_count <= line.points.size and 0 <= index < grid.tile_count
 
   if point_count == 0 { return [] }
   earlier = touches(line, index, point_count - 1)
-  partner = line.couple_at(point_count - 1).partner_on(index) else return earlier
+  partner = touch.partner_on(line, point_count - 1, index) else return earlier
   earlier + [partner]
 }
 
@@ -30,7 +30,7 @@ pub fn partway(line: Line, point_count: Size) -> List<Tile> {
       tiles[index] == after(line.plan.tiles[index], touches(line, index, step))
     }
 
-    clean(edit tiles, line.couple_at(step))
+    clean(edit tiles, line, step)
   }
 
   tiles
@@ -83,14 +83,23 @@ pub fn at_end(line: Line) -> List<Tile> {
   partway(line, line.points.size)
 }
 
-fn clean(edit tiles: List<Tile>, couple: Couple) {
+fn clean(edit tiles: List<Tile>, line: Line, step: Size) {
+  require step < line.points.size and tiles.size == grid.tile_count
   claim tiles.size == old tiles.size
   claim every index, tile in old tiles {
     tiles[index]
-      == if couple.partner_on(index) is some(partner) { touched(tile, partner) } else { tile }
+      == if touch.partner_on(line, step, index) is some(partner) {
+        touched(tile, partner)
+      } else {
+        tile
+      }
   }
 
+  hands = line.points[step]
   for index in 0..tiles.size {
-    if couple.partner_on(index) is some(partner) { tiles[index] = touched(tiles[index], partner) }
+    if not touch.is_in_reach(hands, index) { continue }
+    if touch.partner_on(line, step, index) is some(partner) {
+      tiles[index] = touched(tiles[index], partner)
+    }
   }
 }

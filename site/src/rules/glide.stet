@@ -23,7 +23,7 @@ pub fn Glide.new(line: Line, distance: Size) -> Glide {
   spec behind = line.couple_at(distance / stride)
   spec ahead = line.couple_at(distance.ceil_div(stride))
 
-  // At each step, they're just where the floor is being cleaned.
+  // At each step, they're just where the line has them.
   claim if distance % stride == 0 {
     result.hands == behind.hands and result.broom == behind.broom and result.mop == behind.mop
   }
@@ -31,6 +31,8 @@ pub fn Glide.new(line: Line, distance: Size) -> Glide {
   // In between, they've moved and turned by the share of the step that they've danced.
   claim is_partway(result.hands, behind.hands, ahead.hands, distance % stride)
   claim is_partway(result.arm(), behind.arm(), ahead.arm(), distance % stride)
+  claim is_between(result.broom, behind.broom, ahead.broom)
+  claim is_between(result.mop, behind.mop, ahead.mop)
 
   // Neither partner is seen to go into a wall or a table.
   claim is_clear_of_walls(result.broom, leeway) and is_clear_of_walls(result.mop, leeway)
@@ -73,6 +75,12 @@ fn Glide.arm(self) -> Point { Point { x: @broom.x - @hands.x, y: @broom.y - @han
 spec fn is_partway(place: Point, from: Point, to: Point, part: Int) -> Bool {
   ((place.x - from.x) * stride - (to.x - from.x) * part).abs() < stride
     and ((place.y - from.y) * stride - (to.y - from.y) * part).abs() < stride
+}
+
+// Whether a place is in the box that has these two at its corners, give or take some rounding.
+pub spec fn is_between(place: Point, from: Point, to: Point) -> Bool {
+  min(from.x, to.x) - 2 <= place.x <= max(from.x, to.x) + 2
+    and min(from.y, to.y) - 2 <= place.y <= max(from.y, to.y) + 2
 }
 
 // Between steps too, two lines have turned the couple alike after the same distance.
