@@ -1,0 +1,1 @@
+// The line that the player has drawn in each room.
