@@ -26,8 +26,9 @@ You get one star if the broom is first to half of the dusty tiles, two if it's f
 and three if they all shine. With three stars, each beat of music to spare adds 10 points. Tiles
 that had no dust can be swept and shined too, which adds to the pattern but not to the score.
 
-The browser keeps your stars and best scores. Lines last until the page is reloaded, so copy a
-finished dance as a link to keep it or to show a friend.
+The browser keeps your stars, your best scores and your latest line in each room. If two tabs draw
+in one room, the later line is the one that's there next time. Undo only goes back to when you
+entered the room. Copy a finished dance as a link to show a friend.
 
 ## What speed does to a line
 
@@ -106,6 +107,7 @@ where its proof stops.
   it is. In Chromium, scribbles by mouse and by finger leave the same tally and as much music,
   with up to 39 moves in a frame.
 - Tracing each room's hint exactly wins three stars, at four speeds.
+- The next visit finds each room's line, whatever was last done to it, and with several tabs open.
 - Links are spelled as they always have been, so old ones still open.
 - The line on the floor is the open room's. That's tried after every event of every page test.
 - The page: what the canvas and the panel show, Undo, interrupted gestures, saving, and a phone's
@@ -116,7 +118,8 @@ Beside the proofs, random dances are compared with a plain model that does its o
 ## The code
 
 In `site/src/`, `rules/` has no vars or views, and `paint/` draws on the canvas. The page's state is
-mostly in `draft.stet`, `game.stet` and `progress.stet`, and its views start at `app.stet`.
+mostly in `draft.stet`, `game.stet`, `progress.stet` and `sketchbook.stet`, and its views start at
+`app.stet`.
 
 It uses Stet's look, icons, dialog, toasts, shortcuts and undo. It leaves out two parts that might
 fit. The rooms are plain links and not tabs, since tabs would take the arrow keys that draw. There

@@ -6,6 +6,7 @@ import ./rules/grid { Point }
 import ./rules/line { Line }
 import ./rules/rooms
 import ./rules/steering
+import ./sketchbook
 import ./sound
 
 // How far one press of a key or a button moves the tip.
@@ -14,7 +15,7 @@ const steps_per_press = 4
 // A drag that's under way. `before` is the line that Undo will bring back.
 data Stroke { pointer_id: Int, pointer: Point, before: Line }
 
-pub var path = Line(rooms.all[0].plan)
+pub var path = sketchbook.line_in(rooms.all[0])
 var stroke: Stroke? = none
 var history = undo.History<Line>.new(max_steps: 200)
 

@@ -8,6 +8,7 @@ import ./rules/floor
 import ./rules/line { Line }
 import ./rules/rooms
 import ./rules/score
+import ./sketchbook
 import ./sound
 
 const seconds_per_bar = 1.4
@@ -21,9 +22,6 @@ pub var shows_hint = true
 
 // Whether the line came from a link, in which case it's only for watching.
 pub var is_guest_dance = false
-
-// Each room's line, as it was when the player last left there.
-var lines = rooms.all.map(each_room => Line(each_room.plan))
 
 // How many steps the couple have danced, including part of the one that they're taking.
 pub var danced = 0.0
@@ -49,13 +47,18 @@ pub live points_passed: Size = match @phase {
 // The floor comes from the line and not from the frames, so a slow screen can't skip a touch.
 pub live tiles = floor.partway(draft.path, @points_passed)
 
+task keep_line {
+  restart on draft.path
+
+  if not @is_guest_dance { sketchbook.keep(@room, draft.path) }
+}
+
 pub fn enter(number: Int) {
-  if not @is_guest_dance { @lines[@room_number] = draft.path }
   @is_guest_dance = false
   @room_number = number
   @phase = :drawing
   @shows_hint = number == 0
-  draft.begin(@lines[number])
+  draft.begin(sketchbook.line_in(@room))
 }
 
 pub fn watch_guest(line: Line) {

@@ -35,7 +35,7 @@ fn make(tab: BrowserTab, move: Move) {
       tab.click("Change the line")
     }
     :watch_friend => {
-      tab.visit("/#encore/5IA")
+      tab.visit("/#rug/5IA")
       wait(1s)
       tab.click("Try it yourself")
     }
@@ -44,15 +44,15 @@ fn make(tab: BrowserTab, move: Move) {
 
 test "whatever was done last, the next visit finds the line as it was left" {
   set_time_limit(120s)
-  tab = open_game("/#encore")
+  tab = open_game("/#rug")
   for place in [(8.5, 8.5), (12.0, 5.5)] { draw(tab, [place]) }
   move = Move.all[each(0..Move.all.size)]
   make(tab, move)
   left = (music(tab), tally(tab))
-  expect (left.0 == "24 bars of music left") == (move == :clear)
+  expect (left.0 == "8 bars of music left") == (move == :clear)
   tab.close()
 
-  next_visit = open_game("/#encore")
+  next_visit = open_game("/#rug")
   expect (music(next_visit), tally(next_visit)) == left
 }
 
@@ -72,4 +72,22 @@ test "tabs that are open at once lose none of each other's lines" {
   expect music(one) == "2 bars of music left"
   enter(one, "The Long Way")
   expect music(one) == "4 bars of music left"
+}
+
+test "a saved line that can't be read leaves its room blank, and the others as they were" {
+  tab = open_game()
+  tab.store(:local, "lines", `{"first-steps":"oops","long-way":"5IDkgA"}`)
+  tab.reload()
+  expect tab.is_disabled("Dance")
+  enter(tab, "The Long Way")
+  expect music(tab) == "4 bars and 2 beats of music left"
+}
+
+test "a browser that can't save says so, and the lines still last until it's reloaded" {
+  tab = open_game()
+  tab.set_storage_full(true)
+  draw(tab, [(7.3, 5.5)])
+  expect tab.is_visible("Your changes couldn't be saved on this device.")
+  for room in ["The Long Way", "First Steps"] { enter(tab, room) }
+  expect music(tab) == "3 bars of music left"
 }
