@@ -176,3 +176,13 @@ test "a drag that runs off the floor and up the wall leaves the same floor at an
 
   expect tally(tab) == "6 shining, 15 swept, 20 muddy, 146 dusty"
 }
+
+test "a stroke that's undone by mistake can be brought back without a keyboard" {
+  tab = open_game()
+  draw(tab, [(2.5, 5.5), (12.45, 5.5)])
+  expect tab.is_disabled("Redo")
+  tab.tap("Undo")
+  expect music(tab) == "4 bars of music left"
+  tab.tap("Redo")
+  expect music(tab) == "2 bars of music left" and tab.is_disabled("Redo")
+}
