@@ -27,6 +27,9 @@ pub view Controls() {
       <button disabled={not draft.can_undo} on.click={draft.undo_change()}>
         <Icon name={icons.undo_2}/>"Undo"
       </button>
+      <button disabled={not draft.can_redo} on.click={draft.redo_change()}>
+        <Icon name={icons.redo_2}/>"Redo"
+      </button>
       <button disabled={@is_blank} on.click={draft.rub_out()}>
         <Icon name={icons.eraser}/>"Rub out"
       </button>

@@ -20,6 +20,7 @@ var stroke: Stroke? = none
 var history = undo.History<Line>.new(max_steps: 200)
 
 pub live can_undo = @history.can_undo()
+pub live can_redo = @history.can_redo()
 
 // What the floor will look like once the line has been danced. With no line, there's no dance.
 pub live forecast = if @path.steps() == 0 { @path.plan.tiles } else { floor.at_end(@path) }
