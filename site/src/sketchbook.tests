@@ -76,7 +76,7 @@ test "tabs that are open at once lose none of each other's lines" {
 
 test "a saved line that can't be read leaves its room blank, and the others as they were" {
   tab = open_game()
-  tab.store(:local, "lines", `{"first-steps":"oops","long-way":"5IDkgA"}`)
+  tab.store(:local, "lines", `{"by_room":{"first-steps":"oops","long-way":"5IDkgA"}}`)
   tab.reload()
   expect tab.is_disabled("Dance")
   enter(tab, "The Long Way")
