@@ -57,8 +57,8 @@ forecast and the dance both use the line that's shown.
 
 ### Proved
 
-These are proved, for every call that returns, of the code in `site/src/rules/`. Under each is
-where its proof stops.
+These are proved, for every call that returns, and nearly all are about the code in
+`site/src/rules/`. Under each is where its proof stops.
 
 - **Each tile follows the exact order of its touches.** At every step of a dance, a tile is what
   its touches so far have made it. A dusty tile is muddy exactly when the mop came first, and shines
@@ -85,16 +85,19 @@ where its proof stops.
   - What the panel shows is only tested.
 - **Recording a dance keeps the better of the room's record and what the line earned,** for the
   score and the stars separately, and changes no other room's. A room that offers no stars gives
-  none. The compiler checks that the page only records from `game.finish`.
-  - It's only tested that a friend's dance isn't recorded, and that the browser keeps the records.
-    Saved records that are well formed are believed, so a player can edit their own.
+  none. The compiler checks that the page only adds a dance to the records from `game.finish`.
+  - It's only tested that the browser keeps the records. Saved records that are well formed are
+    believed, so a player can edit their own.
+- **While a dance is marked as a friend's, it's never recorded or saved over the player's line.**
+  This proof is in the page's state, and relies on Stet's experimental model of a page.
+  - That a link's dance is marked so, for as long as it's on the floor, is only tested.
 - **A link gives back its room and its line,** for any line of a step or more. Whatever a link says,
   reading it can't panic, and any dance that it gives keeps its room's rules.
   - This is about the text after the `#`. Copying and opening it are only tested.
 
 ### Checked as it runs
 
-- A dance is only recorded under the room whose plan it was danced on.
+- A dance is only recorded, and a line only saved, under the room whose plan it was drawn on.
 - Saved stars are from 0 to 3. If not, the page starts with no records.
 - A room's tables are on the floor, and the couple have space at its start. The rooms are constants,
   so a bad one stops the build.

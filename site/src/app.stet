@@ -4,12 +4,12 @@ import ./dance_card { DanceCard }
 import ./game
 import ./keys
 import ./panel { Panel }
-import ./progress
+import ./rules/records
 import ./speakers { Speakers }
 import ./stage { Stage }
 
 // Nothing is recorded until a dance has finished.
-claim never uses progress.record except [game.finish]
+claim never uses records.Records.add_dance except [game.finish]
 
 with Speakers = speakers.WebAudio {}
 

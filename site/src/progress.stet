@@ -1,5 +1,6 @@
 // The player's records, which the browser keeps between visits.
 import storage
+import ./game
 import ./rules/line { Line }
 import ./rules/records { Records }
 import ./rules/rooms { Room }
@@ -15,4 +16,9 @@ pub fn room_to_resume() -> Int {
   rooms.all.find_where(room => stars(room) < score.stars_when_clean) else (rooms.all.size - 1)
 }
 
-pub fn record(room: Room, line: Line) { @saved.change(it => it.add_dance(room, line)) }
+pub fn record(room: Room, line: Line) {
+  // Watching a friend's dance wins nothing.
+  proved require not game.is_guest_dance
+
+  @saved.change(it => it.add_dance(room, line))
+}

@@ -1,6 +1,7 @@
 // The line that the player has drawn in each room, which the browser keeps between visits.
 import json { Json }
 import storage
+import ./game
 import ./rules/line { Line }
 import ./rules/notation
 import ./rules/rooms { Room }
@@ -23,6 +24,9 @@ pub fn line_in(room: Room) -> Line {
 
 pub fn keep(room: Room, line: Line) {
   require line.plan == room.plan
+
+  // Watching a friend's dance doesn't lose the player's own line.
+  proved require not game.is_guest_dance
 
   if line == line_in(room) { return }
   @drawn_here[room.id] = line
