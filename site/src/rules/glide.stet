@@ -31,8 +31,6 @@ pub fn Glide.new(line: Line, distance: Size) -> Glide {
   // In between, they've moved and turned by the share of the step that they've danced.
   claim is_partway(result.hands, behind.hands, ahead.hands, distance % stride)
   claim is_partway(result.arm(), behind.arm(), ahead.arm(), distance % stride)
-  claim is_between(result.broom, behind.broom, ahead.broom)
-  claim is_between(result.mop, behind.mop, ahead.mop)
 
   // Neither partner is seen to go into a wall or a table.
   claim is_clear_of_walls(result.broom, leeway) and is_clear_of_walls(result.mop, leeway)
@@ -81,6 +79,22 @@ spec fn is_partway(place: Point, from: Point, to: Point, part: Int) -> Bool {
 pub spec fn is_between(place: Point, from: Point, to: Point) -> Bool {
   min(from.x, to.x) - 2 <= place.x <= max(from.x, to.x) + 2
     and min(from.y, to.y) - 2 <= place.y <= max(from.y, to.y) + 2
+}
+
+pub proof fn heads_stay_between_steps(line: Line, distance: Size) {
+  require distance <= line.length()
+
+  spec places = Glide(line, distance)
+  spec behind = line.couple_at(distance / stride)
+  spec ahead = line.couple_at(distance.ceil_div(stride))
+  claim is_between(places.broom, behind.broom, ahead.broom)
+  claim is_between(places.mop, behind.mop, ahead.mop)
+
+  part = distance % stride
+  partway_is_between(places.broom.x, behind.broom.x, ahead.broom.x, part)
+  partway_is_between(places.broom.y, behind.broom.y, ahead.broom.y, part)
+  partway_is_between(places.mop.x, behind.mop.x, ahead.mop.x, part)
+  partway_is_between(places.mop.y, behind.mop.y, ahead.mop.y, part)
 }
 
 // Between steps too, two lines have turned the couple alike after the same distance.

@@ -50,3 +50,9 @@ proof fn stays_outside(from: Point, to: Point, part: Int, center: Point, radius:
     2 * stride,
   )
 }
+
+// A head's place is rounded twice, once for the hands and once for the arm.
+proof fn partway_is_between(place: Int, from: Int, to: Int, part: Int) {
+  require 0 <= part < stride and ((place - from) * stride - (to - from) * part).abs() < 2 * stride
+  claim min(from, to) - 2 <= place <= max(from, to) + 2
+}

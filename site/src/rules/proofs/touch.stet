@@ -32,6 +32,7 @@ proof fn heads_stay_near(line: Line, before: Size, step: Size, distance: Size, t
 
   places = Glide(line, distance)
   (from, to) = (line.couple_at(before), line.couple_at(step))
+  glide.heads_stay_between_steps(line, distance)
   prove before <= distance / stride <= distance.ceil_div(stride) <= step
   prove glide.is_between(places.broom, from.broom, to.broom)
   prove glide.is_between(places.mop, from.mop, to.mop)
