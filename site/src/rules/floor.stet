@@ -26,6 +26,8 @@ pub fn partway(line: Line, point_count: Size) -> List<Tile> {
   var tiles = line.plan.tiles
   for step in 0..point_count {
     invariant tiles.size == grid.tile_count
+
+    // Each tile is what the steps before this one have made it.
     invariant every index in 0..grid.tile_count {
       tiles[index] == after(line.plan.tiles[index], touches(line, index, step))
     }

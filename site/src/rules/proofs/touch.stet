@@ -30,20 +30,7 @@ proof fn heads_stay_near(line: Line, before: Size, step: Size, distance: Size, t
   require before * stride <= distance <= step * stride
   claim is_only_seen_near(line, before, step, distance, tile)
 
-  places = Glide(line, distance)
-  (from, to) = (line.couple_at(before), line.couple_at(step))
   glide.heads_stay_between_steps(line, distance)
-  prove before <= distance / stride <= distance.ceil_div(stride) <= step
-  prove glide.is_between(places.broom, from.broom, to.broom)
-  prove glide.is_between(places.mop, from.mop, to.mop)
-  reaching_is_near(places.broom, from.broom, to.broom, tile)
-  reaching_is_near(places.mop, from.mop, to.mop, tile)
-}
-
-proof fn reaching_is_near(head: Point, from: Point, to: Point, tile: Int) {
-  require glide.is_between(head, from, to) and from.is_on_floor() and to.is_on_floor()
-  require 0 <= tile < grid.tile_count
-  claim if head.reaches(tile, head_radius) { is_near(from, to, tile) }
 }
 
 proof fn near_one_at_most(line: Line, before: Size, step: Size, tile: Int) {
