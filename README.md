@@ -8,7 +8,22 @@ It's a web page written in Stet, whose pages are experimental. It has only been 
 
     stet run --watch                  # serves the page, and prints its address
     stet prove --thorough             # proves the claims
-    stet test --thorough --scripts    # runs the tests, which need Chromium
+    stet test --thorough --scripts    # runs the tests, which need Chromium and Node
+
+## Open questions
+
+The spec doesn't settle these. Each says what the game does today.
+
+1. **Should a very quick curve be smoothed?** Its bends are cut between the device's points, as in
+   "What speed does to a line". Smoothing would lessen that, but would round a quick corner more
+   than a slow one.
+2. **Should a sharp turn back rub the line out?** It does if the way back is within about a third of
+   a tile of the way out. Undo can't bring back what was drawn and rubbed out in one stroke. The
+   alternative is that only the Rub out button erases.
+3. **Should Undo outlast leaving a room?** It doesn't, so a line that's cleared is gone once the
+   player leaves or reloads. And only the latest line is kept, which may not be the best score's.
+4. **Should the player be able to go on from a link's line?** A link is only for watching, even
+   their own. Otherwise a friend's link could be danced for its stars.
 
 ## How to play
 
@@ -70,11 +85,14 @@ These are proved, for every call that returns, and nearly all are about the code
     That the page shows the floor for the right step is only tested.
 - **The partners are always exactly opposite,** both at the steps and as they glide between them.
   They're at arm's length, to a thousandth of a tile at a step and a hundredth in between.
-  - The painting code is handed the same places that clean the floor. What it paints there is only tested.
+  - The painting code is handed the same places that clean the floor. What it paints there is only
+    tested.
 - **Turning depends only on distance.** Every step of a line is a tenth of a tile, to within one
   percent, and turns the couple clockwise by a 48th of a turn, to within two percent. The turn
-  repeats exactly with each bar. Any two lines have turned the couple alike after the same distance,
-  even partway through a step.
+  repeats exactly with each bar. Any two lines have turned the couple alike after the same number of
+  steps, even partway through one.
+  - Distance is counted in steps. Their rounding doesn't cancel out, so a slanting line can gain or
+    lose about one step in 200 against a ruler.
   - This starts from a line. Turning a drag into one is only tested.
 - **A line never outlasts its music, and no partner's head goes into a wall or a table,** from the
   start onward. Between steps, that's to within a hundredth of a tile.
@@ -113,8 +131,9 @@ These are proved, for every call that returns, and nearly all are about the code
 - The next visit finds each room's line, whatever was last done to it, and with several tabs open.
 - Links are spelled as they always have been, so old ones still open.
 - The line on the floor is the open room's. That's tried after every event of every page test.
-- The page: what the canvas and the panel show, Undo, interrupted gestures, saving, and a phone's
-  layout. Tests check which notes are played, but nobody has listened to them.
+- The page: what the canvas and the panel show, Undo, interrupted gestures, saving, a phone's
+  layout, and that each key but the arrows has a button. Tests check which notes are played, but
+  nobody has listened to them.
 
 Beside the proofs, random dances are compared with a plain model that does its own geometry.
 

@@ -51,7 +51,8 @@ const has_exited = once(chromium, "exit");
 
 async function send(method, params) {
   const reply = new Promise(resolve => waiting.push(resolve));
-  chromium.stdio[3].write(JSON.stringify({ id: waiting.length - 1, sessionId, method, params }) + "\0");
+  const message = { id: waiting.length - 1, sessionId, method, params };
+  chromium.stdio[3].write(JSON.stringify(message) + "\0");
   const { result, error } = await Promise.race([reply, has_exited]);
   assert(result, `${method} failed: ${error?.message ?? "Chromium has gone"}`);
   return result;
@@ -92,7 +93,8 @@ function scribble(seed) {
 // Draws through these places, which are in tiles, with this many moves in each frame. Returns the
 // floor that the line would leave, and how many events the page was sent.
 async function draw(pointer, places, moves_per_frame) {
-  await evaluate(`[...document.querySelectorAll("button")].find(b => b.innerText == "Clear").click()`);
+  await evaluate(`[...document.querySelectorAll("button")]
+    .find(button => button.innerText == "Clear").click()`);
   await until(`document.querySelector(".music").innerText.startsWith("24 bars")`);
   await evaluate(`window.events = 0; window.onpointermove = () => { events += 1 }`);
   const box = await evaluate(`document.querySelector("#floor").getBoundingClientRect().toJSON()`);
