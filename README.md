@@ -10,26 +10,12 @@ It's a web page written in Stet, whose pages are experimental. It has only been 
     stet prove --thorough             # proves the claims
     stet test --thorough --scripts    # runs the tests, which need Chromium and Node
 
-## Open questions
-
-The spec doesn't settle these. Each says what the game does today.
-
-1. **Should a very quick curve be smoothed?** Its bends are cut between the device's points, as in
-   "What speed does to a line". Smoothing would lessen that, but would round a quick corner more
-   than a slow one.
-2. **Should a sharp turn back rub the line out?** It does if the way back is within about a third of
-   a tile of the way out. Undo can't bring back what was drawn and rubbed out in one stroke. The
-   alternative is that only the Rub out button erases.
-3. **Should Undo outlast leaving a room?** It doesn't, so a line that's cleared is gone once the
-   player leaves or reloads. And only the latest line is kept, which may not be the best score's.
-4. **Should the player be able to go on from a link's line?** A link is only for watching, even
-   their own. Otherwise a friend's link could be danced for its stars.
-
 ## How to play
 
 Drag or click on the floor to draw, or use the arrow keys. Drag back along the line to rub it out.
 A mark on each dusty tile shows what will become of it. If the mop would get there first, take a
-longer way: half a bar more swaps the partners. Then press **Dance**.
+longer way: half a bar more swaps the partners. You can pull the middle of the line to make it
+longer, as in "Bending the line". Then press **Dance**.
 
 | Who touches a dusty tile | It ends up | Points |
 |-|-|-:|
@@ -42,8 +28,42 @@ and three if they all shine. With three stars, each beat of music to spare adds 
 that had no dust can be swept and shined too, which adds to the pattern but not to the score.
 
 The browser keeps your stars, your best scores and your latest line in each room. If two tabs draw
-in one room, the later line is the one that's there next time. Undo only goes back to when you
-entered the room. Copy a finished dance as a link to show a friend.
+in one room, the later line is the one that's there next time. Copy a finished dance as a link to
+show a friend.
+
+## Bending the line
+
+Take hold of the line and pull. The half bar on each side bends, the rest stays exactly where it is,
+and the couple dance what follows that much later or earlier. Try it in The Long Way: click the far
+side of the floor, and then pull the line down from its second dot until the marks turn gold.
+
+- **Taking hold.** Press within half a tile of the line, and more than a tile from its tip. That
+  holds the nearest point, or the later of two. If the nearest is the start, the press draws, like
+  any other. So does a click, which never moves a fifth of a tile. A hovering mouse lights up the
+  stretch that it would bend.
+- **Pulling.** The held point follows the pointer to within a quarter of a tile. The bend depends
+  only on the old line, the held point and where the pointer is now, so going back to where you
+  pressed gives the old line. The page says how many beats longer or shorter the line is.
+- **Limits.** The held point goes straight toward the pointer until any part of the stretch meets a
+  wall or a table, or the music is used up, and the page says which. The line never jumps a table,
+  and its end is never cut off.
+- **Letting go.** Lifting keeps the bend, as one step of Undo if anything changed. Escape puts the
+  old line back. An interrupted touch keeps its bend, but is never a click.
+- **Keys.** `[` and `]` move a hold to the previous or next beat's dot, beginning from the tip.
+  `[` goes no further than the first dot, and `]` lets go after the last. Each arrow pulls the held
+  dot a tenth of a tile, and all its pulls are one bend. Moving the hold keeps the bend, and any
+  other action but Escape keeps it and lets go.
+
+A friend's dance can't be bent.
+
+## Limits
+
+- **Quick curves aren't smoothed.** Their bends are cut between the device's points, as below.
+- **A hairpin rubs the line out,** if the way back is within about a third of a tile of the way out.
+  Undo can't bring back what was drawn and rubbed out in one stroke.
+- **Undo ends on leaving a room,** or on a reload, so a line that's cleared is gone after that. Only
+  the latest line is kept, which may not be the best score's.
+- **A link is only for watching,** even the player's own.
 
 ## What speed does to a line
 
