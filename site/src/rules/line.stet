@@ -92,9 +92,11 @@ pub proof fn a_line_turns_evenly(line: Line, step: Size, later: Size) {
 }
 
 pub fn Line.can_step_to(self, next: Point) -> Bool {
-  @steps_left() > 0
-    and @plan.has_space_at(next)
-    and (stride - 1) * (stride - 1) <= next.distance_squared(@tip()) <= (stride + 1) * (stride + 1)
+  @steps_left() > 0 and @plan.has_space_at(next) and is_one_step(@tip(), next)
+}
+
+pub fn is_one_step(from: Point, to: Point) -> Bool {
+  (stride - 1) * (stride - 1) <= to.distance_squared(from) <= (stride + 1) * (stride + 1)
 }
 
 // Returns false if the step isn't allowed.
@@ -114,4 +116,21 @@ pub fn Line.rub_out(edit self, steps: Size) {
   claim @plan == old @plan
 
   @points.truncate(max(@points.size - steps, 1))
+}
+
+// The line that goes by way of other points between two of its steps, or none if that isn't
+// allowed.
+pub fn Line.rerouted(self, from: Size, to: Size, by_way_of: [Point]) -> Line? {
+  require from < to < @points.size
+  claim if result is some(other) {
+    other.plan == @plan and other.points == @points[..=from] + by_way_of + @points[to..]
+  }
+
+  var line = copy self
+  line.rub_out(@steps() - from)
+  for next in by_way_of + @points[to..] {
+    if not line.step_to(next) { return none }
+  }
+
+  line
 }

@@ -28,3 +28,11 @@ test "rubbing out leaves the start" {
   line.rub_out(16)
   expect line == Line(dusty_room())
 }
+
+test "a line can go another way between two steps, if it keeps every rule" {
+  detour = [Point { x: 2650, y: 5587 }, Point { x: 2750, y: 5587 }]
+  line = straight_line(dusty_room(bars: 1), 47)
+  expect line.rerouted(1, 3, detour)?.points == line.points[..=1] + detour + line.points[3..]
+  expect line.rerouted(1, 4, detour) is none
+  expect straight_line(dusty_room(bars: 1), 48).rerouted(1, 3, detour) is none
+}
