@@ -7,7 +7,7 @@ import ./line { Line }
 const grasp = grid.tile_size / 2
 const tip_margin = grid.tile_size
 
-const half_bar = couple.steps_per_bar / 2
+pub const half_bar = couple.steps_per_bar / 2
 
 // The steps at the two ends of what bends. The ends themselves stay put.
 pub data Stretch { from: Size, to: Size }
