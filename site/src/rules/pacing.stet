@@ -8,9 +8,6 @@ import ./plan { Plan }
 // A place or a move that isn't rounded, in thousandths of a tile.
 pub type Vector = Vec2<F64>
 
-// How far the steps may stray from the curve.
-const max_stray = 150.0
-
 // How far a point may be moved each way when it's rounded, to keep its steps even.
 const max_rounding = 2
 
@@ -25,8 +22,15 @@ pub fn length_of(curve: [Vector]) -> F64 {
   length
 }
 
-// The points of this many steps, with both ends. Returns none if they don't fit the curve.
-pub fn along(plan: Plan, curve: [Vector], steps: Size, step_length: F64) -> List<Point>? {
+// The points of this many steps, with both ends. Returns none if they'd stray too far from the
+// curve.
+pub fn along(
+  plan: Plan,
+  curve: [Vector],
+  steps: Size,
+  step_length: F64,
+  max_stray: F64,
+) -> List<Point>? {
   require steps > 0 and curve.size > 1
 
   marks = evenly_marked(curve, steps)
@@ -59,9 +63,7 @@ fn evenly_marked(curve: [Vector], parts: Size) -> List<Vector> {
 // the way that the gaps do, and are then turned as little as they can be to reach the last mark.
 fn chain_beside(marks: [Vector], link: F64) -> List<Vector>? {
   last = marks[marks.size - 1]
-  var headings = List<Vector>()
-  for i in 1..marks.size { headings.push(try (marks[i] - marks[i - 1]).normalize()) }
-
+  var headings = headings_between(marks, link)
   for _ in 0..=max_corrections {
     var places: List<Vector> = [marks[0]]
     for i, heading in headings { places.push(places[i] + heading * link) }
@@ -72,6 +74,27 @@ fn chain_beside(marks: [Vector], link: F64) -> List<Vector>? {
   }
 
   none
+}
+
+// A gap that cuts a sharp corner is too short for a link, which would overshoot, and a taut chain
+// can't take that up. So that link goes only as far ahead as its gap does, and sideways for the
+// rest.
+fn headings_between(marks: [Vector], link: F64) -> List<Vector> {
+  var headings = List<Vector>()
+  var heading = vec2(1.0, 0.0)
+  for i in 1..marks.size {
+    gap = (marks[i] - marks[i - 1]) / link
+    heading = if gap.length() > 0.9 {
+      gap / gap.length()
+    } else {
+      ahead = gap.dot(heading)
+      vec2(ahead, (1.0 - ahead * ahead).sqrt().copysign(heading.cross(gap))).rotate(heading)
+    }
+
+    headings.push(heading)
+  }
+
+  headings
 }
 
 // This is one round of Newton's method. It finds the tug on the chain's end that would move it by
@@ -102,6 +125,8 @@ fn rounded(plan: Plan, places: [Vector]) -> List<Point>? {
     choices[i] = points_around(places[i]).filter(point => {
       plan.has_space_at(point) and choices[i + 1].any(next => is_one_step(point, next))
     })
+
+    if choices[i].is_empty() { return none }
   }
 
   var points: List<Point> = [nearest_point(places[0])]
