@@ -38,3 +38,11 @@ pub fn drag_through(edit line: Line, corners: [(Int, Int)], moves: Int = 1) {
     }
   }
 }
+
+// The line that clicks on these places draw.
+pub fn clicked(plan: Plan, places: [(Int, Int)]) -> Line {
+  var line = Line(plan)
+  for (x, y) in places { steering.press(edit line, Point { x, y }) }
+
+  line
+}
