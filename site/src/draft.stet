@@ -1,8 +1,10 @@
 // The line that the player is drawing.
 import extra/undo
+import ./rules/bend { Obstacle }
 import ./rules/couple
 import ./rules/floor
 import ./rules/grid { Point }
+import ./rules/hold
 import ./rules/line { Line }
 import ./rules/rooms
 import ./rules/steering
@@ -12,15 +14,36 @@ import ./sound
 // How far one press of a key or a button moves the tip.
 const steps_per_press = 4
 
+// A press on the line is a click until it has moved this far.
+const click_range = grid.tile_size / 5
+
 // A drag that's under way. `before` is the line that Undo will bring back.
 data Stroke { pointer_id: Int, pointer: Point, before: Line }
 
+// A bend that's under way. The held point is at `step` of the line `before`, and at `step_now` of
+// the line on the floor.
+pub data Grip {
+  before: Line,
+  step: Size,
+  step_now: Size,
+  press: Press,
+  pull: Point = Point { x: 0, y: 0 },
+  stopped_by: Obstacle? = none,
+}
+
+pub data Press { pointer_id: Int, place: Point, is_click: Bool = true }
+
 pub var path = sketchbook.line_in(rooms.all[0])
+pub var grip: Grip? = none
 var stroke: Stroke? = none
 var history = undo.History<Line>.new(max_steps: 200)
 
-pub live can_undo = @history.can_undo()
-pub live can_redo = @history.can_redo()
+pub live is_held = @stroke is not none or @grip is not none
+
+// Undo and Redo begin by keeping a bend that's under way, which makes it the latest step.
+live is_bent = @grip is some(held) and held.before != @path
+pub live can_undo = @history.can_undo() or @is_bent
+pub live can_redo = @history.can_redo() and not @is_bent
 
 // What the floor will look like once the line has been danced. With no line, there's no dance.
 pub live forecast = if @path.steps() == 0 { @path.plan.tiles } else { floor.at_end(@path) }
@@ -35,32 +58,79 @@ task hum {
 
 pub fn begin(line: Line) {
   @stroke = none
+  @grip = none
   @history.clear()
   @path = line
 }
 
 // A second finger is ignored until the first has lifted.
 pub fn press(pointer_id: Int, pointer: Point) {
-  lift(pointer_id)
-  if @stroke is not none { return }
-  @stroke = Stroke { pointer_id, pointer, before: @path }
-  steering.press(edit @path, pointer)
-}
-
-pub fn drag(pointer_id: Int, pointer: Point) {
-  if edit @stroke is some(held) and held.pointer_id == pointer_id {
-    steering.drag(edit @path, held.pointer, pointer)
-    held.pointer = pointer
+  interrupt(pointer_id)
+  if @is_held { return }
+  if hold.under(@path, pointer) is some(step) {
+    @grip = Grip {
+      before: @path,
+      step,
+      step_now: step,
+      press: Press { pointer_id, place: pointer },
+    }
+  } else {
+    @stroke = Stroke { pointer_id, pointer, before: @path }
+    steering.press(edit @path, pointer)
   }
 }
 
+// A stroke follows each of the places that the pointer has passed, and a bend only the last.
+pub fn drag(pointer_id: Int, places: [Point]) {
+  if edit @stroke is some(held) and held.pointer_id == pointer_id {
+    for pointer in places {
+      steering.drag(edit @path, held.pointer, pointer)
+      held.pointer = pointer
+    }
+  }
+
+  if edit @grip is some(held) and held.press.pointer_id == pointer_id {
+    from = held.press.place
+    if places.any(place => place.distance_squared(from) >= click_range * click_range) {
+      held.press.is_click = false
+    }
+
+    to = places[places.size - 1]
+    pull(Point { x: to.x - from.x, y: to.y - from.y })
+  }
+}
+
+fn pull(by: Point) {
+  edit held = @grip else return
+  bent = bend.pull(held.before, held.step, by)
+  held.pull = by
+  held.step_now = bent.held
+  held.stopped_by = bent.stopped_by
+  @path = bent.line
+}
+
 pub fn lift(pointer_id: Int) {
-  if @stroke?.pointer_id == pointer_id { let_go() }
+  if @grip?.press is some(pressed) and pressed.pointer_id == pointer_id and pressed.is_click {
+    change(line => steering.press(edit line, pressed.place))
+  }
+
+  interrupt(pointer_id)
+}
+
+// Ends what this pointer is doing, and doesn't count that as a click.
+pub fn interrupt(pointer_id: Int) {
+  if @stroke?.pointer_id == pointer_id or @grip?.press.pointer_id == pointer_id { let_go() }
 }
 
 pub fn let_go() {
-  ended = @stroke.take() else return
-  if ended.before != @path { @history.record(ended.before) }
+  // The wobble of a click is no bend.
+  if @grip?.press.is_click == true { cancel_bend() }
+  before = @stroke.take()?.before else @grip.take()?.before else return
+  if before != @path { @history.record(before) }
+}
+
+pub fn cancel_bend() {
+  if @grip.take() is some(held) { @path = held.before }
 }
 
 // Draws a little way in this direction.

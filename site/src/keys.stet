@@ -4,13 +4,23 @@ import ./draft
 import ./game
 import ./sound
 
-pub type Action = step(across: Int, down: Int) | rub_out | undo | redo | clear | hint | go_on | mute
+pub type Action =
+  | step(across: Int, down: Int)
+  | cancel_bend
+  | rub_out
+  | undo
+  | redo
+  | clear
+  | hint
+  | go_on
+  | mute
 
 const drawing_commands: List<Command<Action>> = [
   Command { id: :step(-1, 0), label: "Draw left", keys: "left" },
   Command { id: :step(1, 0), label: "Draw right", keys: "right" },
   Command { id: :step(0, -1), label: "Draw up", keys: "up" },
   Command { id: :step(0, 1), label: "Draw down", keys: "down" },
+  Command { id: :cancel_bend, label: "Put a bend back", keys: "escape" },
   Command { id: :rub_out, label: "Rub out a little", keys: "backspace" },
   Command { id: :clear, label: "Clear the line", keys: "c" },
   Command { id: :hint, label: "Show or hide the hint", keys: "h" },
@@ -33,6 +43,7 @@ pub fn press(event: KeyEvent) {
   chosen = @listener.press(event, @commands) else return
   match chosen {
     :step(across, down) => draft.nudge(across, down)
+    :cancel_bend => draft.cancel_bend()
     :rub_out => draft.rub_out()
     :undo => draft.undo_change()
     :redo => draft.redo_change()

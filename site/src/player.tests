@@ -1,5 +1,7 @@
 // What a player does and sees, for the page's tests. Places are in tiles from the far left corner.
 import test_tabs { BrowserTab, TestColor, css, open_tab, wait }
+import ./rules/line { Line }
+import ./rules/link
 
 pub fn canvas() -> Text { css("#floor") }
 
@@ -57,14 +59,27 @@ pub fn move_to(tab: BrowserTab, x: F64, y: F64) {
   tab.point_at(canvas(), left, top)
 }
 
-// Presses at the first place, drags through the others, and lets go.
-pub fn draw(tab: BrowserTab, places: [(F64, F64)]) {
+// Presses at the first place, and drags through the others.
+pub fn pull(tab: BrowserTab, places: [(F64, F64)]) {
   for i, (x, y) in places {
     move_to(tab, x, y)
     if i == 0 { tab.pointer_down() }
   }
+}
 
+// The same, and then lets go.
+pub fn draw(tab: BrowserTab, places: [(F64, F64)]) {
+  pull(tab, places)
   tab.pointer_up()
+}
+
+// The line on the floor, going by what the page has saved for the room that's open.
+pub fn line_of(tab: BrowserTab) -> Line {
+  room = tab.address().strip_prefix("/#") else panic("no room is open")
+  saved = tab.stored(:local, "lines") else panic("no line is saved")
+  (_, some(rest)) = saved.cut_text("\"{room}\":\"") else panic("this room has no line")
+  some(:dance(_, line)) = link.parse("{room}/{rest.cut('"').0}") else panic("the line is empty")
+  line
 }
 
 pub fn tally(tab: BrowserTab) -> Text { tab.texts(css(".tally li")).join(", ") }

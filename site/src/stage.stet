@@ -27,9 +27,9 @@ pub view Stage() {
     on.pointerdown={
       if event.button == 0 and game.phase == :drawing { draft.press(event.id, point_of(event)) }
     }
-    on.pointermove={for place in places_passed(event) { draft.drag(event.id, place) }}
+    on.pointermove={draft.drag(event.id, places_passed(event))}
     on.pointerup={draft.lift(event.id)}
-    on.pointercancel={draft.lift(event.id)}
+    on.pointercancel={draft.interrupt(event.id)}
     on.contextmenu={if game.phase == :drawing { event.prevent_default() }}
     on.mount={await animate(element)}
   ></canvas>
