@@ -1,6 +1,6 @@
-import test_tabs { BrowserTab, css }
+import test_tabs { BrowserTab, css, wait }
 import ./player {
-  canvas, dance_through, draw, line_of, move_to, music, open_game, pixel, pull, tally,
+  canvas, dance_through, draw, line_of, move_to, music, open_game, pixel, pull, row_shown, tally,
 }
 import ./rules/bend
 import ./rules/grid { Point }
@@ -136,4 +136,110 @@ test "a dance that starts in the middle of a bend keeps it, and ends the pull" {
   expect line_of(tab) == bent
   tab.click("Undo")
   expect line_of(tab) == straight
+}
+
+fn press_keys(tab: BrowserTab, key: Str, times: Int) {
+  for _ in 0..times { tab.press(key) }
+}
+
+test "the keys make the very same bend as a pointer, as one step of Undo" {
+  tab = open_straight_line()
+  press_keys(tab, "[", 6)
+  press_keys(tab, "down", 24)
+  expect line_of(tab) == bent
+  tab.click("Undo")
+  expect line_of(tab) == straight and is_one_undo_from_empty(tab)
+}
+
+test "moving the hold keeps a bend, and goes to the dot that's now beside the held point" {
+  (key, dot) = each(("[", 32), ("]", 48))
+  tab = open_straight_line()
+  press_keys(tab, "[", 6)
+  press_keys(tab, "down", 24)
+  for next in [key, "up", "left"] { tab.press(next) }
+  expect line_of(tab) == bend.pull(bent, dot, Point { x: -100, y: -100 }).line
+  tab.press("escape")
+  expect line_of(tab) == bent
+}
+
+test "the hold stops at the first dot, and lets go after the last" {
+  tab = open_straight_line()
+  tab.press("]")
+  press_keys(tab, "[", 9)
+  tab.press("down")
+  expect line_of(tab) == bend.pull(straight, 16, Point { x: 0, y: 100 }).line
+  tab.press("up")
+  press_keys(tab, "]", 6)
+  tab.press("down")
+  expect line_of(tab) == bend.pull(straight, 112, Point { x: 0, y: 100 }).line
+  for key in ["up", "]", "down"] { tab.press(key) }
+  expect line_of(tab).tip() == Point { x: 14_500, y: 5900 }
+  tab.click("Undo")
+  expect line_of(tab) == straight and is_one_undo_from_empty(tab)
+}
+
+test "the keys take over from a pointer, and begin from the tip" {
+  tab = open_straight_line()
+  pull(tab, [(5.7, 5.5), (5.7, 7.9)])
+  for key in ["[", "down"] { tab.press(key) }
+  move_to(tab, 5.7, 3.0)
+  tab.pointer_up()
+  expect line_of(tab) == bend.pull(bent, 128, Point { x: 0, y: 100 }).line
+}
+
+type Interruption = hint | mute | help | rub_out | click | dance | other_room
+
+test "any other action keeps the keys' bend, so that Escape no longer puts it back" {
+  set_time_limit(120s)
+  tab = open_straight_line()
+  press_keys(tab, "[", 6)
+  press_keys(tab, "down", 2)
+  kept = line_of(tab)
+  match Interruption.all[each(0..Interruption.all.size)] {
+    :hint => tab.press("h")
+    :mute => tab.click("Sound is on")
+    :help => for button in ["How to play", "Shall we dance?"] { tab.click(button) }
+    :rub_out => tab.press("backspace")
+    :click => draw(tab, [(14.5, 8.5)])
+    :dance => for button in ["Dance", "Stop"] { tab.click(button) }
+    :other_room => for room in ["First Steps", "The Long Way"] { player.enter(tab, room) }
+  }
+
+  tab.press("escape")
+  expect kept != straight and line_of(tab).points[..100] == kept.points[..100]
+}
+
+test "Undo and Redo count a bend that's still held" {
+  tab = open_straight_line()
+  tab.reload()
+  for key in ["[", "down"] { tab.press(key) }
+  tab.click("Undo")
+  expect line_of(tab) == straight and tab.is_disabled("Undo")
+  tab.press("[")
+  expect tab.is_enabled("Redo")
+  tab.press("up")
+  expect tab.is_disabled("Redo")
+}
+
+test "a link to a bent line dances the same, and can't be bent during the dance or after it" {
+  set_time_limit(120s)
+  tab = open_straight_line()
+  draw(tab, [(5.7, 5.5), (5.7, 7.9)])
+  dance_through(tab, [])
+  rows = [3, 4, 5, 6, 7]
+  (receipt, floor) = (tab.texts(css(".verdict li")), rows.map(row => row_shown(tab, row)))
+  expect receipt == ["3 shining 300", "6 beats to spare 60", "Score 360"]
+
+  address = "/#{link.write(rooms.all[1], bent)}"
+  tab.visit(address)
+  for is_dancing in [true, false] {
+    expect tab.is_visible("Skip to the end") == is_dancing
+    draw(tab, [(5.7, 7.9), (5.7, 6.0)])
+    for key in ["[", "up"] { tab.press(key) }
+    wait(5s)
+  }
+
+  expect tab.texts(css(".verdict li")) == receipt and rows.map(row => row_shown(tab, row)) == floor
+  tab.click("Copy link")
+  expect (tab.copied() else "").ends_with(address)
 }

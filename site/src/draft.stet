@@ -14,6 +14,9 @@ import ./sound
 // How far one press of a key or a button moves the tip.
 const steps_per_press = 4
 
+// How far one press of an arrow pulls a dot that's held.
+const pull_per_press = grid.tile_size / 10
+
 // A press on the line is a click until it has moved this far.
 const click_range = grid.tile_size / 5
 
@@ -21,12 +24,12 @@ const click_range = grid.tile_size / 5
 data Stroke { pointer_id: Int, pointer: Point, before: Line }
 
 // A bend that's under way. The held point is at `step` of the line `before`, and at `step_now` of
-// the line on the floor.
+// the line on the floor. If there's no `press`, it's held by the keys.
 pub data Grip {
   before: Line,
   step: Size,
   step_now: Size,
-  press: Press,
+  press: Press? = none,
   pull: Point = Point { x: 0, y: 0 },
   stopped_by: Obstacle? = none,
 }
@@ -39,6 +42,7 @@ var stroke: Stroke? = none
 var history = undo.History<Line>.new(max_steps: 200)
 
 pub live is_held = @stroke is not none or @grip is not none
+live dot_held = if @grip?.press is none { @grip } else { none }
 
 // Undo and Redo begin by keeping a bend that's under way, which makes it the latest step.
 live is_bent = @grip is some(held) and held.before != @path
@@ -66,6 +70,7 @@ pub fn begin(line: Line) {
 // A second finger is ignored until the first has lifted.
 pub fn press(pointer_id: Int, pointer: Point) {
   interrupt(pointer_id)
+  let_go_of_dot()
   if @is_held { return }
   if hold.under(@path, pointer) is some(step) {
     @grip = Grip {
@@ -89,15 +94,15 @@ pub fn drag(pointer_id: Int, places: [Point]) {
     }
   }
 
-  if edit @grip is some(held) and held.press.pointer_id == pointer_id {
-    from = held.press.place
-    if places.any(place => place.distance_squared(from) >= click_range * click_range) {
-      held.press.is_click = false
-    }
-
-    to = places[places.size - 1]
-    pull(Point { x: to.x - from.x, y: to.y - from.y })
+  edit gripped = @grip else return
+  edit pressed = gripped.press else return
+  if pressed.pointer_id != pointer_id { return }
+  (from, to) = (pressed.place, places[places.size - 1])
+  if places.any(place => place.distance_squared(from) >= click_range * click_range) {
+    pressed.is_click = false
   }
+
+  pull(Point { x: to.x - from.x, y: to.y - from.y })
 }
 
 fn pull(by: Point) {
@@ -119,12 +124,12 @@ pub fn lift(pointer_id: Int) {
 
 // Ends what this pointer is doing, and doesn't count that as a click.
 pub fn interrupt(pointer_id: Int) {
-  if @stroke?.pointer_id == pointer_id or @grip?.press.pointer_id == pointer_id { let_go() }
+  if @stroke?.pointer_id == pointer_id or @grip?.press?.pointer_id == pointer_id { let_go() }
 }
 
 pub fn let_go() {
   // The wobble of a click is no bend.
-  if @grip?.press.is_click == true { cancel_bend() }
+  if @grip?.press?.is_click == true { cancel_bend() }
   before = @stroke.take()?.before else @grip.take()?.before else return
   if before != @path { @history.record(before) }
 }
@@ -133,8 +138,33 @@ pub fn cancel_bend() {
   if @grip.take() is some(held) { @path = held.before }
 }
 
-// Draws a little way in this direction.
+pub fn hold_previous_dot() {
+  if @dot_held is none { let_go() }
+  if hold.dot_before(@dot_held?.step_now else @path.steps()) is some(dot) { hold_dot(dot) }
+}
+
+pub fn hold_next_dot() {
+  next = hold.dot_after(@path, @dot_held?.step_now else @path.steps())
+  if next is some(dot) { hold_dot(dot) } else { let_go() }
+}
+
+fn hold_dot(step: Size) {
+  let_go()
+  @grip = Grip { before: @path, step, step_now: step }
+}
+
+// This leaves a pointer to go on with what it's doing.
+pub fn let_go_of_dot() {
+  if @dot_held is not none { let_go() }
+}
+
+// Pulls the dot that's held, or else draws, a little way in this direction.
 pub fn nudge(across: Int, down: Int) {
+  if @dot_held is some(held) {
+    pull(Point { x: held.pull.x + across * pull_per_press, y: held.pull.y + down * pull_per_press })
+    return
+  }
+
   tip = @path.tip()
   target = Point { x: tip.x + across * grid.width, y: tip.y + down * grid.width }
   change(line => {

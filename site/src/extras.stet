@@ -1,17 +1,24 @@
 // The small buttons that are always there.
 import icons { Icon }
+import ./draft
+import ./game
 import ./help { Help }
 import ./sound
 
 pub view Extras() {
   var shows_help = false
 
+  fn open_help() {
+    draft.let_go_of_dot()
+    @shows_help = true
+  }
+
   if @shows_help { <Help on.close={@shows_help = false}/> }
   <footer>
-    <button class="ghost" on.click={@shows_help = true}>
+    <button class="ghost" on.click={open_help()}>
       <Icon name={icons.book_open}/>"How to play"
     </button>
-    <button class="ghost" on.click={sound.toggle()}>
+    <button class="ghost" on.click={game.toggle_sound()}>
       if sound.is_on {
         <Icon name={icons.volume_2}/>"Sound is on"
       } else {

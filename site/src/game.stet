@@ -67,7 +67,15 @@ pub fn watch_guest(line: Line) {
   dance()
 }
 
-pub fn toggle_hint() { @shows_hint = not @shows_hint and @room.has_stars() }
+pub fn toggle_hint() {
+  draft.let_go_of_dot()
+  @shows_hint = not @shows_hint and @room.has_stars()
+}
+
+pub fn toggle_sound() {
+  draft.let_go_of_dot()
+  sound.toggle()
+}
 
 pub fn dance() {
   if draft.path.steps() == 0 { return }

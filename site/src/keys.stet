@@ -2,10 +2,11 @@
 import widgets/shortcuts { Command }
 import ./draft
 import ./game
-import ./sound
 
 pub type Action =
   | step(across: Int, down: Int)
+  | previous_dot
+  | next_dot
   | cancel_bend
   | rub_out
   | undo
@@ -16,10 +17,12 @@ pub type Action =
   | mute
 
 const drawing_commands: List<Command<Action>> = [
-  Command { id: :step(-1, 0), label: "Draw left", keys: "left" },
-  Command { id: :step(1, 0), label: "Draw right", keys: "right" },
-  Command { id: :step(0, -1), label: "Draw up", keys: "up" },
-  Command { id: :step(0, 1), label: "Draw down", keys: "down" },
+  Command { id: :step(-1, 0), label: "Draw or pull left", keys: "left" },
+  Command { id: :step(1, 0), label: "Draw or pull right", keys: "right" },
+  Command { id: :step(0, -1), label: "Draw or pull up", keys: "up" },
+  Command { id: :step(0, 1), label: "Draw or pull down", keys: "down" },
+  Command { id: :previous_dot, label: "Hold the previous dot", keys: "[" },
+  Command { id: :next_dot, label: "Hold the next dot", keys: "]" },
   Command { id: :cancel_bend, label: "Put a bend back", keys: "escape" },
   Command { id: :rub_out, label: "Rub out a little", keys: "backspace" },
   Command { id: :clear, label: "Clear the line", keys: "c" },
@@ -43,13 +46,15 @@ pub fn press(event: KeyEvent) {
   chosen = @listener.press(event, @commands) else return
   match chosen {
     :step(across, down) => draft.nudge(across, down)
+    :previous_dot => draft.hold_previous_dot()
+    :next_dot => draft.hold_next_dot()
     :cancel_bend => draft.cancel_bend()
     :rub_out => draft.rub_out()
     :undo => draft.undo_change()
     :redo => draft.redo_change()
     :clear => draft.clear()
     :hint => game.toggle_hint()
-    :mute => sound.toggle()
+    :mute => game.toggle_sound()
     :go_on => if not event.repeat { game.go_on() }
   }
 }
