@@ -76,7 +76,7 @@ h1 em {
     padding: 10px 6px;
   }
 
-  .ballroom { position: static }
+  .ballroom { position: relative; top: 0 }
   h1 { font-size: 1.6rem; text-align: center }
   h1 small { display: inline; font-size: 0.7em }
 }

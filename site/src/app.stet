@@ -1,5 +1,6 @@
 // A game in which a mop and a broom waltz along the line that the player draws.
 import widgets/toasts
+import ./bend_note { BendNote }
 import ./dance_card { DanceCard }
 import ./game
 import ./keys
@@ -16,7 +17,7 @@ with Speakers = speakers.WebAudio {}
 view Page() {
   <main class="dark" on.keydown={keys.press(event)}>
     <header><h1><small>"Waltz of "</small>"Mop "<em>"and"</em>" Broom"</h1></header>
-    <div class="ballroom"><Stage/><DanceCard/></div>
+    <div class="ballroom"><Stage/><BendNote/><DanceCard/></div>
     <Panel/>
     <toasts.ToastList/>
   </main>
