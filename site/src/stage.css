@@ -8,3 +8,6 @@ canvas {
   border-radius: 12px;
   box-shadow: 0 0 0 1px rgb(199 154 75 / 0.35), 0 20px 60px rgb(0 0 0 / 0.5);
 }
+
+.can-grab { cursor: grab }
+.grabbed { cursor: grabbing }

@@ -6,14 +6,26 @@ import ./game
 import ./paint/backdrop { Backdrop }
 import ./paint/bursts
 import ./paint/frame
+import ./paint/grip
 import ./paint/guide
 import ./paint/scene
 import ./paint/shapes { Pen }
 import ./rules/grid { Point }
 import ./rules/hint
+import ./rules/hold { Stretch }
 
 // More pixels than this cost a phone its frame rate, and look no sharper.
 const max_pixel_ratio = 2.5
+
+// Where the mouse is, while it's over the picture. A finger can't hover.
+var mouse: Point? = none
+
+// The step that a press of the mouse would hold.
+live hovered = if @mouse is some(place) and game.phase == :drawing and not draft.is_held {
+  hold.under(draft.path, place)
+} else {
+  none
+}
 
 live hint_curve = hint.curve(game.room)
 live invites = game.room_number == 0 and draft.path.steps() == 0
@@ -24,10 +36,16 @@ pub view Stage() {
     id="floor"
     role="img"
     aria-label="The dance floor"
+    class.can-grab={@hovered is not none}
+    class.grabbed={draft.grip?.press is not none}
     on.pointerdown={
       if event.button == 0 and game.phase == :drawing { draft.press(event.id, point_of(event)) }
     }
-    on.pointermove={draft.drag(event.id, places_passed(event))}
+    on.pointermove={
+      @mouse = if event.touch { none } else { point_of(event) }
+      draft.drag(event.id, places_passed(event))
+    }
+    on.pointerleave={@mouse = none}
     on.pointerup={draft.lift(event.id)}
     on.pointercancel={draft.interrupt(event.id)}
     on.contextmenu={if game.phase == :drawing { event.prevent_default() }}
@@ -74,10 +92,28 @@ fn paint_scene(pen: Pen, seconds: F64) {
       guide.paint_bounds(pen, game.room.plan.tables)
       if game.shows_hint { guide.paint_hint(pen, @hint_curve, seconds) }
       scene.paint_drawing(pen, draft.path, draft.forecast, seconds)
+      paint_hold(pen)
       if @invites { guide.paint_invitation(pen, draft.path.tip(), seconds) }
     }
     :dancing => scene.paint_dancing(pen, draft.path, game.danced)
     :finished => scene.paint_finished(pen, draft.path, seconds)
+  }
+}
+
+fn paint_hold(pen: Pen) {
+  if @hovered is some(step) {
+    grip.paint_stretch(pen, draft.path, hold.stretch_around(draft.path, step), step)
+  }
+
+  held = draft.grip else return
+  stretch = hold.stretch_around(held.before, held.step)
+  gained = draft.path.steps() - held.before.steps()
+  grip.paint_old_stretch(pen, held.before, stretch)
+  grip.paint_stretch(pen, draft.path, Stretch { ..stretch, to: stretch.to + gained }, held.step_now)
+  if held.stopped_by is not none {
+    from = held.before.points[held.step]
+    wanted = Point { x: from.x + held.pull.x, y: from.y + held.pull.y }
+    grip.paint_thread(pen, draft.path.points[held.step_now], wanted)
   }
 }
 

@@ -1,5 +1,7 @@
 import test_tabs { BrowserTab, wait }
-import ./player { color_at, draw, enter, open_game, partner_shown, row_shown }
+import ./player {
+  canvas, color_at, draw, enter, move_to, open_game, partner_shown, pixel, pull, row_shown,
+}
 
 with test_tabs
 
@@ -49,4 +51,53 @@ test "a puff of dust rises from a tile that's swept, unless the player wants les
   during = color_at(tab, 7.5, 3.9)
   wait(2s)
   expect (color_at(tab, 7.5, 3.9) == during) == is_calm
+}
+
+// Which of these places have the lime of a stretch that bends.
+fn lit(tab: BrowserTab, places: [(F64, F64)]) -> List<Bool> {
+  wait(200ms)
+  places.map(((x, y)) => {
+    color = color_at(tab, x, y)
+    (color.r, color.g, color.b) == (200, 255, 122)
+  })
+}
+
+test "a hovering mouse lights up the stretch that it would bend, and a finger leaves no light" {
+  tab = open_game("/#long-way")
+  draw(tab, [(14.5, 5.5)])
+  places = [(3.1, 5.5), (3.5, 5.5), (7.9, 5.5), (8.3, 5.5)]
+  move_to(tab, 5.7, 5.9)
+  expect lit(tab, places) == [false, true, true, false]
+  move_to(tab, 5.7, 6.1)
+  expect not lit(tab, places).has(true)
+  move_to(tab, 5.7, 5.5)
+  tab.hover("Dance")
+  expect not lit(tab, places).has(true)
+
+  (x, y) = pixel(tab, 5.7, 5.5)
+  tab.finger_down(canvas(), x, y)
+  tab.finger_move(canvas(), x, y + 40.0)
+  tab.finger_move(canvas(), x, y)
+  expect lit(tab, places) == [false, true, true, false]
+  tab.finger_up()
+  expect not lit(tab, places).has(true)
+}
+
+test "while a stretch is pulled, it's lit where it now is, and shows faintly where it was" {
+  tab = open_game("/#long-way")
+  draw(tab, [(14.5, 5.5)])
+  pull(tab, [(5.7, 5.5), (5.7, 7.9)])
+  expect lit(tab, [(5.7, 7.9), (5.7, 5.5), (8.05, 5.5), (8.3, 5.5)]) == [true, false, true, false]
+  (faint, mark) = (color_at(tab, 5.7, 5.5), color_at(tab, 10.65, 4.65))
+  expect (mark.r, mark.g, mark.b) == (240, 184, 63)
+  tab.pointer_up()
+  wait(200ms)
+  expect color_at(tab, 5.7, 5.5).r + 40 < faint.r < 180
+}
+
+test "a dot that the keys hold is lit" {
+  tab = open_game("/#long-way")
+  draw(tab, [(14.5, 5.5)])
+  for _ in 0..6 { tab.press("[") }
+  expect lit(tab, [(3.1, 5.5), (3.5, 5.5), (5.7, 5.76), (8.3, 5.5)]) == [false, true, true, false]
 }

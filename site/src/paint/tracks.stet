@@ -53,11 +53,13 @@ fn stroke_faintly(pen: Pen, color: Str, width: F64, opacity: F64) {
 pub fn paint_line(pen: Pen, line: Line, from: Size) {
   polyline(pen, shade, 0.1, line.points[from..].map(in_tiles))
   stroke(pen, chalk, 0.045)
-  for step in (from + 1).round_up(
-    couple.steps_per_beat
-  )..line.points.size by couple.steps_per_beat {
-    (x, y) = in_tiles(line.points[step])
-    disc(pen, chalk, x, y, if step % couple.steps_per_bar == 0 { 0.11 } else { 0.055 })
+  paint_dots(pen, line.points, from, chalk)
+}
+
+pub fn paint_dots(pen: Pen, points: [grid.Point], from: Size, color: Str, scale: F64 = 1.0) {
+  for step in (from + 1).round_up(couple.steps_per_beat)..points.size by couple.steps_per_beat {
+    (x, y) = in_tiles(points[step])
+    disc(pen, color, x, y, scale * if step % couple.steps_per_bar == 0 { 0.11 } else { 0.055 })
   }
 }
 
