@@ -1,5 +1,6 @@
 import test_tabs { css, role }
-import ./player { dance_through, music, open_game }
+import ./player { dance_through, draw, music, open_game, pull }
+import ./rules/rooms
 
 with test_tabs
 
@@ -22,6 +23,26 @@ test "the game fits a phone, held either way, and plays the same there" {
   dance_through(tab, [(14.5, 5.5)])
   expect tab.texts(css(".verdict .total")) == ["Score 440"]
   expect not tab.overflows_horizontally(css("html"))
+}
+
+test "on an upright phone, the floor, the tally and the words about a bend are all in sight" {
+  set_time_limit(120s)
+  room = rooms.all[each(0..rooms.all.size)]
+  tab = open_game("/#{room.id}")
+  tab.resize(390, 760)
+  floor = tab.bounding_box(player.canvas())
+  (x, y) = (F64(room.plan.start.x) / 1000.0, F64(room.plan.start.y) / 1000.0)
+  draw(tab, [(x, 2.0)])
+  pull(tab, [(x, y - 2.0), (x, -2.0)])
+  expect tab.count(css(".bend-note p")) == 2 and tab.bounding_box(player.canvas()) == floor
+  for box in tab.bounding_boxes(css("#floor, .bend-note p, .tally li, .music, .controls .main")) {
+    expect box.x >= 0.0 and box.x + box.width <= 390.0
+    expect box.y >= 0.0 and box.y + box.height <= 760.0 and box.height > 0.0
+  }
+
+  // The words stay on the wall, which is the top 2.5 of the picture's 14 tiles.
+  words = tab.bounding_box(css(".bend-note"))
+  expect words.y >= floor.y and words.y + words.height <= floor.y + floor.height * 2.5 / 14.0
 }
 
 test "pressing things at random breaks nothing" {

@@ -48,9 +48,15 @@ h2 {
   background: var(--foreground);
 }
 
-/* On a phone the buttons come before the figures, so that they're on the screen with the floor. */
+/* On a small screen the buttons come before the figures, so they're on the screen with the floor. */
 @media (max-width: 700px), (max-height: 500px) {
   .panel { gap: 10px; padding-inline: 6px }
   .advice { min-height: 0 }
   .panel > :global(.tally), .panel > :global(footer) { order: 1 }
+}
+
+/* Held upright, the tally shrinks to a row and comes first, to be watched while the line is bent. */
+@media (max-width: 700px) and (orientation: portrait) {
+  .panel { gap: 8px }
+  .panel > :global(.tally) { order: 0 }
 }
