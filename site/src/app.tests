@@ -14,6 +14,20 @@ test "the help gives the points, and keys don't draw behind it" {
   expect tab.count(role(:dialog)) == 0 and music(tab) == "4 bars of music left"
 }
 
+test "the help and The Long Way's advice teach bending" {
+  tab = open_game("/#long-way")
+  expect tab.has_text(css(".advice"), "take hold of the line by its second dot, and pull down")
+  tab.click("How to play")
+  for words in [
+    "To bend the line",
+    "Hold the previous dot",
+    "Hold the next dot",
+    "Put a bend back",
+  ] {
+    expect tab.has_text(role(:dialog), words)
+  }
+}
+
 test "the game fits a phone, held either way, and plays the same there" {
   (width, height) = each((360, 740), (740, 360))
   tab = open_game()

@@ -6,6 +6,7 @@ ul { margin: 0 0 14px; padding: 0 }
 li { display: flex; gap: 8px; align-items: center; margin: 6px 0 0 }
 
 .help :global(dl.shortcuts) { gap: 2px 12px; font-size: 0.9rem }
+.help :global(dl.shortcuts > div) { padding-block: 1px }
 .broom { color: #ffb347 }
 .mop { color: #6fe0f5 }
 p { color: var(--foreground) }

@@ -17,7 +17,11 @@ pub view Help(on.close) {
       "dots. Only the line’s length turns them, so half a bar more swaps who arrives first."
     </p>
     <p>
-      "Drag or click to draw, in as many strokes as you like. Drag back along the line to rub it out."
+      "Drag or click to draw, in as many strokes as you like. Drag back from the tip to rub it out."
+    </p>
+    <p>
+      "To bend the line, take hold of its middle and pull. Half a bar on each side follows, so the "
+      "couple dance the rest later or earlier. A wall, a table or the music can stop it."
     </p>
     <div class="columns">
       <section>

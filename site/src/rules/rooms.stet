@@ -36,7 +36,7 @@ pub const all: List<Room> = [
     id: "long-way",
     title: "The Long Way",
     advice: "Go straight, and the mop gets there first. "
-      + "Wander for half a bar on the way, and the two change places.",
+      + "Then take hold of the line by its second dot, and pull down until the two change places.",
     plan: Plan(
       """
         . . . . . . . . . . . . . . . . .
