@@ -97,11 +97,25 @@ fn clean(edit tiles: List<Tile>, line: Line, step: Size) {
       }
   }
 
-  hands = line.points[step]
-  for index in 0..tiles.size {
-    if not touch.is_in_reach(hands, index) { continue }
-    if touch.partner_on(line, step, index) is some(partner) {
-      tiles[index] = touched(tiles[index], partner)
+  // A bend does the whole floor again at each move, so most tiles are passed over at a glance.
+  (from, to) = (line.couple_at(max(step - 1, 0)), line.couple_at(step))
+  row = to.hands.y / grid.tile_size
+  for index in max(row - 2, 0) * grid.columns..min(row + 3, grid.rows) * grid.columns {
+    invariant tiles.size == old tiles.size
+    invariant every other, tile in old tiles {
+      tiles[other]
+        == if other < index and touch.partner_on(line, step, other) is some(partner) {
+          touched(tile, partner)
+        } else {
+          tile
+        }
+    }
+
+    now = tiles[index]
+    may_sweep = touched(now, :broom) != now and touch.is_near(from.broom, to.broom, index)
+    may_mop = touched(now, :mop) != now and touch.is_near(from.mop, to.mop, index)
+    if (may_sweep or may_mop) and touch.partner_on(line, step, index) is some(partner) {
+      tiles[index] = touched(now, partner)
     }
   }
 }

@@ -30,6 +30,13 @@ pub fn partner_on(line: Line, step: Size, tile: Int) -> Partner? {
   }
 
   claim result is none or is_in_reach(line.points[step], tile)
+  claim if result is some(partner) {
+    is_near(
+      line.couple_at(max(step - 1, 0)).place_of(partner),
+      line.couple_at(step).place_of(partner),
+      tile,
+    )
+  }
 
   before = max(step - 1, 0)
   proof seen_at_step(line, before, tile)
@@ -62,13 +69,13 @@ pub fn partner_on(line: Line, step: Size, tile: Int) -> Partner? {
 }
 
 // Nothing is touched that's more than two tiles from the one under the hands.
-pub fn is_in_reach(hands: Point, tile: Int) -> Bool {
+pub spec fn is_in_reach(hands: Point, tile: Int) -> Bool {
   (tile / grid.columns - hands.y / grid.tile_size).abs() <= 2
     and (tile % grid.columns - hands.x / grid.tile_size).abs() <= 2
 }
 
 // Whether a head that makes this move might reach the tile, allowing for rounding.
-fn is_near(from: Point, to: Point, tile: Int) -> Bool {
+pub fn is_near(from: Point, to: Point, tile: Int) -> Bool {
   center = grid.center_of(tile)
   reach = grid.tile_size / 2 + head_radius + 2
   min(from.x, to.x) - reach < center.x < max(from.x, to.x) + reach
