@@ -1,7 +1,7 @@
 #!/usr/bin/env node
-// Draws on the built page in Chromium, slowly and then quickly, and expects the same line. A quick
-// hand makes several moves in one frame, which the browser joins into one event. A page test can't
-// make that happen.
+// Draws and bends on the built page in Chromium, slowly and then quickly, and expects the same line.
+// A quick hand makes several moves in one frame, which the browser joins into one event. A page test
+// can't make that happen.
 import assert from "node:assert/strict";
 import { spawn } from "node:child_process";
 import { once } from "node:events";
@@ -90,12 +90,18 @@ function scribble(seed) {
   return places;
 }
 
-// Draws through these places, which are in tiles, with this many moves in each frame. Returns the
-// floor that the line would leave, and how many events the page was sent.
-async function draw(pointer, places, moves_per_frame) {
+async function press_button(label) {
   await evaluate(`[...document.querySelectorAll("button")]
-    .find(button => button.innerText == "Clear").click()`);
+    .find(button => button.innerText == "${label}").click()`);
+}
+
+async function clear() {
+  await press_button("Clear");
   await until(`document.querySelector(".music").innerText.startsWith("24 bars")`);
+}
+
+// Drags through these places, which are in tiles, with this many moves in each frame.
+async function drag(pointer, places, moves_per_frame) {
   await evaluate(`window.events = 0; window.onpointermove = () => { events += 1 }`);
   const box = await evaluate(`document.querySelector("#floor").getBoundingClientRect().toJSON()`);
   const pixels = places.map(([x, y]) => ({
@@ -113,6 +119,12 @@ async function draw(pointer, places, moves_per_frame) {
   await pointer("up", pixels.at(-1));
   await evaluate(`window.has_drawn = false; requestAnimationFrame(() => { has_drawn = true })`);
   await until("has_drawn");
+}
+
+// Returns the floor that a new line would leave, and how many events the page was sent.
+async function draw(pointer, places, moves_per_frame) {
+  await clear();
+  await drag(pointer, places, moves_per_frame);
   return evaluate(`({
     events,
     music: [...document.querySelectorAll(".bars div div")].map(bar => bar.style.width).join(),
@@ -126,6 +138,31 @@ async function expect_the_same_line(name, pointer, places, moves_per_frame) {
   assert(!slow.music.endsWith("100%"), `${name}: nothing was drawn`);
   assert(events < places.length - 1, `${name}: the browser didn't join any moves`);
   assert.deepEqual(quick, slow, `${name}: it's ${quick.tiles} quickly, but ${slow.tiles} slowly`);
+}
+
+// The longest line that there is, which has no music to spare until its first corner is pulled in.
+async function expect_the_same_bend(pointer) {
+  const saved_line = () => evaluate(`localStorage.getItem("lines")`);
+  await clear();
+  for (let row = 2; row < 10; row += 0.7) {
+    for (const x of [2, 15]) await drag(pointer, [[x, row]], 1);
+  }
+
+  await until(`document.querySelector(".music").innerText == "The music has run out"`);
+  const full = await saved_line();
+  const [corner, inside] = [[15, 2], [13.5, 3]];
+  assert(full, "the line wasn't saved");
+
+  // All in one frame, this ends where it began. It's neither a bend nor a click.
+  await drag(pointer, [corner, inside, corner], 2);
+  assert.equal(await saved_line(), full, `a ${pointer.name} that went back changed the line`);
+
+  await drag(pointer, [corner, inside], 1);
+  const direct = await saved_line();
+  assert(direct.length < full.length, `a ${pointer.name} didn't shorten the line`);
+  await press_button("Undo");
+  await drag(pointer, [corner, ...scribble(7919), inside], 6);
+  assert.equal(await saved_line(), direct, `a ${pointer.name}'s route changed the bend`);
 }
 
 try {
@@ -147,6 +184,8 @@ try {
       const name = `a ${pointer.name} that makes ${moves_per_frame} moves a frame`;
       await expect_the_same_line(name, pointer, scribble(7919 * moves_per_frame), moves_per_frame);
     }
+
+    await expect_the_same_bend(pointer);
   }
 } finally {
   sessionId = undefined;
