@@ -178,6 +178,12 @@ test "the hold stops at the first dot, and lets go after the last" {
   expect line_of(tab) == straight and is_one_undo_from_empty(tab)
 }
 
+test "the brackets work on a keyboard that needs Option or AltGr to type them" {
+  tab = open_straight_line()
+  for key in ["alt+[", "ctrl+alt+[", "ctrl+alt+[", "alt+]", "down"] { tab.press(key) }
+  expect line_of(tab) == bend.pull(straight, 96, Point { x: 0, y: 100 }).line
+}
+
 test "the keys take over from a pointer, and begin from the tip" {
   tab = open_straight_line()
   pull(tab, [(5.7, 5.5), (5.7, 7.9)])

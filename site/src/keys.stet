@@ -42,8 +42,13 @@ var listener = shortcuts.Listener()
 
 live commands = if game.phase == :drawing { all_commands } else { other_commands }
 
+// Many keyboards type a bracket with Option, or with AltGr, which may come as Ctrl and Alt.
+fn as_typed(event: KeyEvent) -> KeyEvent {
+  if event.alt and event.key is "[" | "]" { KeyEvent { ..event, alt: false, ctrl: false } } else { event }
+}
+
 pub fn press(event: KeyEvent) {
-  chosen = @listener.press(event, @commands) else return
+  chosen = @listener.press(as_typed(event), @commands) else return
   match chosen {
     :step(across, down) => draft.nudge(across, down)
     :previous_dot => draft.hold_previous_dot()
