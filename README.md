@@ -12,7 +12,7 @@ It's a web page written in Stet, whose pages are experimental. It has only been 
 
 ## How to play
 
-Drag or click on the floor to draw, or use the arrow keys. Drag back along the line to rub it out.
+Drag or click on the floor to draw, or use the arrow keys. Drag back from the tip to rub it out.
 A mark on each dusty tile shows what will become of it. If the mop would get there first, take a
 longer way: half a bar more swaps the partners. You can pull the middle of the line to make it
 longer, as in "Bending the line". Then press **Dance**.
@@ -59,6 +59,8 @@ A friend's dance can't be bent.
 ## Limits
 
 - **Quick curves aren't smoothed.** Their bends are cut between the device's points, as below.
+- **A bend keeps the corners that its stretch had,** and a pull along the line folds it back on
+  itself. A sharp corner that's against a wall or a table can stop a bend early.
 - **A hairpin rubs the line out,** if the way back is within about a third of a tile of the way out.
   Undo can't bring back what was drawn and rubbed out in one stroke.
 - **Undo ends on leaving a room,** or on a reload, so a line that's cleared is gone after that. Only
@@ -112,11 +114,20 @@ These are proved, for every call that returns, and nearly all are about the code
   repeats exactly with each bar. Any two lines have turned the couple alike after the same number of
   steps, even partway through one.
   - Distance is counted in steps. Their rounding doesn't cancel out, so a slanting line can gain or
-    lose about one step in 200 against a ruler.
+    lose about one step in 200 against a ruler, and a bent stretch up to one in 100.
   - This starts from a line. Turning a drag into one is only tested.
 - **A line never outlasts its music, and no partner's head goes into a wall or a table,** from the
   start onward. Between steps, that's to within a hundredth of a tile.
   - That a drag finds its way along a wall or round a table is only tested.
+- **A bend moves nothing outside its stretch.** Every point that's half a bar or more from the held
+  one stays exactly where it was, and so do the start and the tip. No pull gives the old line
+  exactly. A bent line is a line like any other, so all the rules here hold for it.
+  - The bend is a plain function of the old line, the held step and the pull. That the page gives it
+    those, whatever the pointer's route, is only tested.
+  - A bend that did nothing would keep this rule. What happens inside the stretch is only tested.
+- **A press holds the nearest of the line's points,** or the later in a tie, just when that's within
+  half a tile and isn't the start, and the tip is more than a tile away.
+  - Telling a click from a pull, and which dot a key holds, are only tested.
 - **A line scores just what it earned.** Each of the room's dusty tiles is scored once, as the whole
   dance left it, and no other tile is. All three stars, the bonus and the total are exactly those
   under "How to play", going by who touched each tile first.
@@ -147,13 +158,19 @@ These are proved, for every call that returns, and nearly all are about the code
   a step, from 48 points to 960. A hand that rests and shakes soon stops adding distance, wherever
   it is. In Chromium, scribbles by mouse and by finger leave the same tally and as much music,
   with up to 39 moves in a frame.
+- **Bending.** Random lines are bent over and over, among walls and tables. The held point follows to
+  within a quarter of a tile, or else the line is up against what's named. No bend jumps a table,
+  and a small pull makes a small change. A straight line's bend is smooth. In Chromium, a full
+  encore line bends the same by any route, by mouse and by finger. A friend's dance can't be bent.
+  - That it keeps up was measured by hand: about 20 ms a frame on a full encore line, in Chromium
+    with no GPU, of which the forecast is 4.
 - Tracing each room's hint exactly wins three stars, at four speeds.
 - The next visit finds each room's line, whatever was last done to it, and with several tabs open.
 - Links are spelled as they always have been, so old ones still open.
 - The line on the floor is the open room's. That's tried after every event of every page test.
 - The page: what the canvas and the panel show, Undo, interrupted gestures, saving, a phone's
-  layout, and that each key but the arrows has a button. Tests check which notes are played, but
-  nobody has listened to them.
+  layout, and that each key has a button, but for the arrows and those that bend. Tests check which
+  notes are played, but nobody has listened to them.
 
 Beside the proofs, random dances are compared with a plain model that does its own geometry.
 
@@ -161,7 +178,8 @@ Beside the proofs, random dances are compared with a plain model that does its o
 
 In `site/src/`, `rules/` has no vars or views, and `paint/` draws on the canvas. The page's state is
 mostly in `draft.stet`, `game.stet`, `progress.stet` and `sketchbook.stet`, and its views start at
-`app.stet`.
+`app.stet`. In `rules/`, a bend goes from `hold.stet` to `ribbon.stet`, which makes its curve, and
+`pacing.stet`, which cuts that into steps. `bend.stet` puts them together.
 
 It uses Stet's look, icons, dialog, toasts, shortcuts and undo. It leaves out two parts that might
 fit. The rooms are plain links and not tabs, since tabs would take the arrow keys that draw. There
