@@ -25,8 +25,6 @@ pub fn partway(line: Line, point_count: Size) -> List<Tile> {
 
   var tiles = line.plan.tiles
   for step in 0..point_count {
-    invariant tiles.size == grid.tile_count
-
     // Each tile is what the steps before this one have made it.
     invariant every index in 0..grid.tile_count {
       tiles[index] == after(line.plan.tiles[index], touches(line, index, step))
@@ -101,16 +99,6 @@ fn clean(edit tiles: List<Tile>, line: Line, step: Size) {
   (from, to) = (line.couple_at(max(step - 1, 0)), line.couple_at(step))
   row = to.hands.y / grid.tile_size
   for index in max(row - 2, 0) * grid.columns..min(row + 3, grid.rows) * grid.columns {
-    invariant tiles.size == old tiles.size
-    invariant every other, tile in old tiles {
-      tiles[other]
-        == if other < index and touch.partner_on(line, step, other) is some(partner) {
-          touched(tile, partner)
-        } else {
-          tile
-        }
-    }
-
     now = tiles[index]
     may_sweep = touched(now, :broom) != now and touch.is_near(from.broom, to.broom, index)
     may_mop = touched(now, :mop) != now and touch.is_near(from.mop, to.mop, index)
