@@ -120,7 +120,7 @@ These are proved, for every call that returns, and nearly all are about the code
   start onward. Between steps, that's to within a hundredth of a tile.
   - That a drag finds its way along a wall or round a table is only tested.
 - **A bend moves nothing outside its stretch.** Every point that's half a bar or more from the held
-  one stays exactly where it was, and so do the start and the tip. No pull gives the old line
+  one stays exactly where it was, and so do the start and the tip. A pull of zero gives the old line
   exactly. A bent line is a line like any other, so all the rules here hold for it.
   - The bend is a plain function of the old line, the held step and the pull. That the page gives it
     those, whatever the pointer's route, is only tested.
