@@ -44,7 +44,11 @@ live commands = if game.phase == :drawing { all_commands } else { other_commands
 
 // Many keyboards type a bracket with Option, or with AltGr, which may come as Ctrl and Alt.
 fn as_typed(event: KeyEvent) -> KeyEvent {
-  if event.alt and event.key is "[" | "]" { KeyEvent { ..event, alt: false, ctrl: false } } else { event }
+  if event.alt and event.key is "[" | "]" {
+    KeyEvent { ..event, alt: false, ctrl: false }
+  } else {
+    event
+  }
 }
 
 pub fn press(event: KeyEvent) {
