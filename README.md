@@ -15,7 +15,7 @@ It's a web page written in Stet, whose pages are experimental. It has only been 
 Drag or click on the floor to draw, or use the arrow keys. Drag back from the tip to rub it out.
 A mark on each dusty tile shows what will become of it. If the mop would get there first, take a
 longer way: half a bar more swaps the partners. You can pull the middle of the line to make it
-longer, as in "Bending the line". Then press **Dance**.
+longer, as in "Bending the line", or press **Twirl** to swap them at its tip. Then press **Dance**.
 
 | Who touches a dusty tile | It ends up | Points |
 |-|-|-:|
@@ -30,6 +30,25 @@ that had no dust can be swept and shined too, which adds to the pattern but not 
 The browser keeps your stars, your best scores and your latest line in each room. If two tabs draw
 in one room, the later line is the one that's there next time. Copy a finished dance as a link to
 show a friend.
+
+## Twirling
+
+**Twirl**, or `t`, has the mop and the broom change places at the tip. Try it in The Long Way: click
+three tiles ahead of the couple, press Twirl, and click the far side of the floor.
+
+- **A twirl is a little loop in the line,** exactly half a bar long, since only distance turns the
+  couple. It ends exactly where it began, and stays within a tile of there. The partners sweep and
+  mop as they go round, so twirl before they reach the dust.
+- **It works wherever the tip is,** even at the start. The loop lies to the couple's right if it
+  can, and otherwise wherever the walls and tables leave space.
+- **It needs half a bar of music.** With less, the button is disabled, and `t` adds nothing.
+- **Each press adds one,** as one step of Undo, however long the key is held. A bend or a drag
+  that's under way is kept first, as its own step, and ends there. Twirl is only offered while
+  drawing.
+- **Drawing goes on from the same tip.** A drag leaves a twirl whole, until it goes back past it
+  along the line by 0.4 of a tile, which rubs out all of it.
+- **Otherwise it's line like any other.** Rub out takes it back a little at a time, a bend reshapes
+  it, and links and saved lines are spelled as before.
 
 ## Bending the line
 
