@@ -148,6 +148,6 @@ fn points_around(place: Vector) -> List<Point> {
   points
 }
 
-fn nearest_point(place: Vector) -> Point { Point { x: whole(place.x), y: whole(place.y) } }
+pub fn nearest_point(place: Vector) -> Point { Point { x: whole(place.x), y: whole(place.y) } }
 
 pub fn whole(number: F64) -> Int { number.round().to_int() else panic("a curve isn't finite") }
