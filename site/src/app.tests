@@ -59,6 +59,22 @@ test "on an upright phone, the floor, the tally and the words about a bend are a
   expect words.y >= floor.y and words.y + words.height <= floor.y + floor.height * 2.5 / 14.0
 }
 
+test "on an upright phone, Twirl is in sight with the floor, the tally and Dance" {
+  set_time_limit(120s)
+  tab = open_game()
+  tab.resize(390, 760)
+  for room in rooms.all {
+    tab.visit("/#{room.id}")
+    tab.tap("Twirl")
+    expect tab.is_enabled("Dance")
+    others = tab.bounding_boxes(css("#floor, .tally li, .controls .main"))
+    for box in others + [tab.bounding_box("Twirl")] {
+      expect box.x >= 0.0 and box.x + box.width <= 390.0
+      expect box.y >= 0.0 and box.y + box.height <= 760.0 and box.height > 0.0
+    }
+  }
+}
+
 test "pressing things at random breaks nothing" {
   set_time_limit(120s)
   tab = open_game()

@@ -8,6 +8,7 @@ import ./rules/hold
 import ./rules/line { Line }
 import ./rules/rooms
 import ./rules/steering
+import ./rules/twirl
 import ./sketchbook
 import ./sound
 
@@ -48,6 +49,8 @@ live dot_held = if @grip?.press is none { @grip } else { none }
 live is_bent = @grip is some(held) and held.before != @path
 pub live can_undo = @history.can_undo() or @is_bent
 pub live can_redo = @history.can_redo() and not @is_bent
+
+pub live can_twirl = twirl.has_music_for_one(@path)
 
 // What the floor will look like once the line has been danced. With no line, there's no dance.
 pub live forecast = if @path.steps() == 0 { @path.plan.tiles } else { floor.at_end(@path) }
@@ -172,6 +175,7 @@ pub fn nudge(across: Int, down: Int) {
   })
 }
 
+pub fn add_twirl() { change(line => twirl.add(edit line)) }
 pub fn rub_out() { change(line => line.rub_out(steps_per_press)) }
 pub fn clear() { change(line => line.rub_out(line.steps())) }
 

@@ -8,6 +8,7 @@ pub type Action =
   | previous_dot
   | next_dot
   | cancel_bend
+  | twirl
   | rub_out
   | undo
   | redo
@@ -24,6 +25,7 @@ const drawing_commands: List<Command<Action>> = [
   Command { id: :previous_dot, label: "Hold the previous dot", keys: "[" },
   Command { id: :next_dot, label: "Hold the next dot", keys: "]" },
   Command { id: :cancel_bend, label: "Put a bend back", keys: "escape" },
+  Command { id: :twirl, label: "Twirl to change places", keys: "t" },
   Command { id: :rub_out, label: "Rub out a little", keys: "backspace" },
   Command { id: :clear, label: "Clear the line", keys: "c" },
   Command { id: :hint, label: "Show or hide the hint", keys: "h" },
@@ -58,6 +60,7 @@ pub fn press(event: KeyEvent) {
     :previous_dot => draft.hold_previous_dot()
     :next_dot => draft.hold_next_dot()
     :cancel_bend => draft.cancel_bend()
+    :twirl => if not event.repeat { draft.add_twirl() }
     :rub_out => draft.rub_out()
     :undo => draft.undo_change()
     :redo => draft.redo_change()

@@ -9,6 +9,7 @@ table button_for(action: Action) -> Str? {
   :previous_dot => none
   :next_dot     => none
   :cancel_bend  => none
+  :twirl        => "Twirl"
   :rub_out      => "Rub out"
   :undo         => "Undo"
   :redo         => "Redo"
