@@ -133,6 +133,20 @@ test "a drag that's under way is kept first, as its own step, and ends there" {
   expect music(tab) == "5 bars of music left" and tab.is_disabled("Undo")
 }
 
+test "a twirl is rubbed out a little at a time by the button, or whole by a drag back past it" {
+  tab = open_approach()
+  tab.press("t")
+  twirled = line_of(tab)
+  tab.click("Rub out")
+  expect line_of(tab).points == twirled.points[..=50]
+  tab.click("Undo")
+
+  draw(tab, [(5.3, 5.5), (9.45, 5.5)])
+  expect line_of(tab).steps() == 90 and line_of(tab).points[..=54] == twirled.points
+  draw(tab, [(9.1, 5.5), (4.5, 5.5)])
+  expect line_of(tab).points == approach.points[..=20]
+}
+
 test "a twirl in the encore sweeps and mops, just as its forecast says" {
   tab = open_game("/#encore")
   tab.click("Twirl")

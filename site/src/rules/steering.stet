@@ -3,9 +3,14 @@ import math { tau }
 import ./couple { stride }
 import ./grid { Point }
 import ./line { Line }
+import ./twirl
 
 // The tip trails this far behind a drag, so that the shaking of a slow hand adds no distance.
 const slack = 400
+
+// A twirl at the tip holds still for longer, so that a finger which takes hold just behind it can
+// set off sideways without rubbing it out.
+const twirl_slack = 600
 
 // A quick drag is reported in a few long moves, and a slow one in many short ones. Only the places
 // where they cross a mesh this fine are followed, and those are the same at any speed.
@@ -26,8 +31,8 @@ pub fn drag(edit line: Line, from: Point, to: Point) {
   for place in crossings(from, to) {
     // Moving `to` onto the floor instead would bend a long move more than several short ones.
     pointer = place.nearest_on_floor()
-    while is_retracing(line, pointer) { line.rub_out(1) }
-    approach(edit line, pointer, slack)
+    while retraced_to(line, pointer) is some(step) { line.rub_out(line.steps() - step) }
+    if not is_on_twirl(line, pointer) { approach(edit line, pointer, slack) }
   }
 }
 
@@ -53,6 +58,24 @@ fn mesh_lines(from: Int, to: Int) -> List<Int> {
   }
 
   lines
+}
+
+// The earlier step that the pointer has gone back to, if any.
+fn retraced_to(line: Line, pointer: Point) -> Size? {
+  if not twirl.ends_at(line, line.steps()) {
+    return if is_retracing(line, pointer) { line.steps() - 1 } else { none }
+  }
+
+  // A twirl goes whole or not at all, and the pointer needn't go round it.
+  if is_on_twirl(line, pointer) { return none }
+  var behind = line.steps()
+  for _ in 0..twirl_slack / stride { behind = max(twirl.step_before_any(line, behind) - 1, 0) }
+
+  if is_within(line.points[behind], pointer, slack) { behind } else { none }
+}
+
+fn is_on_twirl(line: Line, pointer: Point) -> Bool {
+  twirl.ends_at(line, line.steps()) and is_within(line.tip(), pointer, twirl_slack)
 }
 
 fn is_retracing(line: Line, pointer: Point) -> Bool {

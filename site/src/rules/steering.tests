@@ -1,4 +1,6 @@
 import ./helpers { Leg, drag_through, dusty_room, straight_line }
+import ./plan { Plan }
+import ./twirl
 
 const room_with_table = dusty_room(bars: 24, tables: [Point { x: 8500, y: 5500 }])
 
@@ -98,10 +100,10 @@ test "a line that has slid along a wall can still be led back along it" {
 }
 
 // Drags along the legs, as far as the floor's edge, and reports this many of their moves as one.
-fn drag_along(legs: [Leg], speed: Int) -> Line {
-  var line = Line(room_with_table)
-  var reported = room_with_table.start
-  var pointer = room_with_table.start
+fn drag_along(legs: [Leg], speed: Int, from: Line = Line(room_with_table)) -> Line {
+  var line = copy from
+  var reported = from.tip()
+  var pointer = from.tip()
   for leg in legs {
     for move in 1..=Int(leg.moves) {
       next = Point { x: pointer.x + leg.across, y: pointer.y + leg.down }
@@ -182,4 +184,79 @@ test "the two arches do slide, for more than three tiles" {
 test "a curve that arrives as only a few points has its bends cut, and so is shorter" {
   expect [960, 20, 10].map(moves => drag_round(:circle, moves).steps()) == [184, 182, 179]
   expect [960, 20, 10].map(moves => drag_round(:wave, moves).steps()) == [198, 194, 185]
+}
+
+// A line that goes three tiles to the right, and then twirls at (5.5, 5.5).
+fn twirled_line(twirls: Int) -> Line {
+  var line = straight_line(dusty_room(), 30)
+  for _ in 0..twirls { twirl.add(edit line) }
+
+  line
+}
+
+test "a drag goes on from a twirl and leaves it whole, even if it takes hold behind the tip" {
+  before = twirled_line(each(1, 2, 5))
+  for (x, y) in [
+    (5500, 5500), (5150, 5500), (5100, 5500), (5300, 5750), (5500, 5850), (5700, 5300),
+  ] {
+    for to in [(9500, 5500), (5500, 2000), (5500, 9000), (8500, 8500)] {
+      var line = copy before
+      drag(edit line, Point { x, y }, Point { x: to.0, y: to.1 })
+      expect line.steps() > before.steps() + 25 and line.points[..=before.steps()] == before.points
+    }
+  }
+}
+
+test "a twirl at the start is left whole by a drag in any direction" {
+  var before = Line(Plan { ..dusty_room(), start: Point { x: 8500, y: 5500 } })
+  twirl.add(edit before)
+  for sixteenths in 0..16 {
+    var line = copy before
+    ahead = stride_from(Point { x: 0, y: 0 }, tau * F64(sixteenths) / 16.0)
+    drag_through(edit line, [(8500 + 20 * ahead.x, 5500 + 20 * ahead.y)])
+    expect line.steps() > 24 and line.points[..=24] == before.points
+  }
+}
+
+test "dragging back along the line rubs out the twirls that it passes, and no others" {
+  (before, moves) = (twirled_line(each(1, 3)), each(1, 50))
+  for y in [5250, 5500, 5750] {
+    var line = copy before
+    drag_through(edit line, [(9500, 5500), (9000, y), (5300, y)], moves: moves)
+    expect line == before
+    drag(edit line, Point { x: 5300, y }, Point { x: 3500, y })
+    expect line == straight_line(dusty_room(), 10)
+  }
+}
+
+test "twirls that are only a step or two apart are rubbed out together" {
+  var line = twirled_line(1)
+  for _ in 0..each(1, 2, 3, 4, 5) { expect step_toward(edit line, Point { x: 9500, y: 5500 }) }
+  twirl.add(edit line)
+  drag_through(edit line, [(3500, 5500)])
+  expect line == straight_line(dusty_room(), 10)
+}
+
+test "a loop that's drawn by hand isn't taken for a twirl, though it's as long" {
+  var line = straight_line(dusty_room(), 30)
+  for (x, y) in [(6100, 5500), (6100, 6100), (5500, 6100), (5500, 5500)] {
+    press(edit line, Point { x, y })
+  }
+
+  expect line.steps() == 54 and line.tip() == line.points[30]
+  drag_through(edit line, [(5500, 5800)])
+  expect line.steps() == 51
+}
+
+test "with twirls too, a path gives the very same line however it's cut into moves" (
+  legs: [Leg; 4],
+) {
+  var start = Line(room_with_table)
+  for x in [3500, 3700, 4500] {
+    while start.tip().x < x { expect step_toward(edit start, Point { x, y: 5500 }) }
+    twirl.add(edit start)
+  }
+
+  slow = drag_along(legs, 1, from: start)
+  for speed in [2, 7, 255] { expect drag_along(legs, speed, from: start) == slow }
 }

@@ -56,6 +56,24 @@ pub fn add(edit line: Line) {
   }
 }
 
+// Whether the half bar up to this step is a twirl, just as it was added.
+pub fn ends_at(line: Line, step: Size) -> Bool {
+  require step <= line.steps()
+
+  if step < half_bar or line.points[step - half_bar] != line.points[step] { return false }
+  loops.any(offsets => {
+    line.points[step - half_bar..=step] == offsets.map(offset => moved(line.points[step], offset))
+  })
+}
+
+// Goes back past any twirls that end at this step, to where the first of them began.
+pub fn step_before_any(line: Line, step: Size) -> Size {
+  var first = step
+  while ends_at(line, first) { first -= half_bar }
+
+  first
+}
+
 fn moved(place: Point, by: Point) -> Point { Point { x: place.x + by.x, y: place.y + by.y } }
 
 // How nearly a loop sets off and comes back the way that the line is going. At the start, that's
