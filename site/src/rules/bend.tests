@@ -5,6 +5,7 @@ import ./helpers { clicked }
 import ./notation
 import ./rooms
 import ./steering
+import ./twirl
 
 const first_steps = rooms.all[0].plan
 const cake = rooms.all[4].plan
@@ -111,10 +112,11 @@ test "a hairpin can be pulled longer or shorter, or to one side" {
 }
 
 // Clicks make long legs, which slide along walls and tables. The arrows make a tangle of corners.
-fn scribble(edit rng: random.Rng) -> Line {
+fn scribble(edit rng: random.Rng, has_twirls: Bool = false) -> Line {
   var line = Line(rooms.all[[0, 4, 6, 8][rng.below(4)]].plan)
   is_tangled = rng.below(3) == 0
   while line.steps() < 100 {
+    while has_twirls and rng.below(2) == 0 { twirl.add(edit line) }
     (across, down) = [(1, 0), (-1, 0), (0, 1), (0, -1)][rng.below(4)]
     ahead = Point { x: line.tip().x + 17_000 * across, y: line.tip().y + 17_000 * down }
     for _ in 0..4 { _ = steering.step_toward(edit line, ahead) }
@@ -150,9 +152,9 @@ fn is_up_against(line: Line, obstacle: Obstacle) -> Bool {
   }
 }
 
-fn check_bends(seed: u32) {
+fn check_bends(seed: u32, has_twirls: Bool = false) {
   var rng = random.new(seed)
-  var line = scribble(edit rng)
+  var line = scribble(edit rng, has_twirls: has_twirls)
   for reach in [100, 500, 1500, 4000, 9000] {
     held = 1 + rng.below(line.steps() - 1)
     by = Point {
@@ -183,6 +185,15 @@ fn check_bends(seed: u32) {
 
 test "bend after bend, a line follows the pull or says why not, and keeps its rules" (seed: u32) {
   check_bends(seed)
+}
+
+test "a line with twirls bends like any other" (seed: u32) { check_bends(seed, has_twirls: true) }
+
+test "a twirl that's outside the stretch stays just as it was" {
+  var line = clicked(rooms.all[1].plan, [(10_500, 5500)])
+  twirl.add(edit line)
+  bent = pull_from(line, (5700, 5500), (5700, 7900)).line
+  expect bent.steps() > line.steps() and twirl.ends_at(bent, bent.steps())
 }
 
 test "a fold that's held back by a wall isn't blamed on the music, which would run out later" {

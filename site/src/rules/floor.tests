@@ -3,6 +3,7 @@ import ./grid { Point }
 import ./helpers { dusty_room, straight_line }
 import ./rooms
 import ./steering
+import ./twirl
 
 fn wander(edit line: Line, degrees: Int, steps: Int) {
   angle = F64(degrees) * tau / 360.0
@@ -102,6 +103,17 @@ fn is_over(head: Point, column: Int, row: Int) -> Bool {
 test "any dance leaves the floor that a plain model gives" (legs: [(u8, u8); 6]) {
   var line = Line(dusty_room())
   for (heading, steps) in legs { wander(edit line, Int(heading) * 7, steps % 40) }
+
+  places = tracks(line)
+  expect at_end(line) == List.filled_by(187, index => model(places, index % 17, index / 17))
+}
+
+test "a dance with twirls leaves the floor that the plain model gives" (legs: [(u8, u8); 3]) {
+  var line = Line(dusty_room())
+  for (heading, steps) in legs {
+    twirl.add(edit line)
+    wander(edit line, Int(heading) * 7, steps % 40)
+  }
 
   places = tracks(line)
   expect at_end(line) == List.filled_by(187, index => model(places, index % 17, index / 17))
