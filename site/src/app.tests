@@ -28,6 +28,18 @@ test "the help and The Long Way's advice teach bending" {
   }
 }
 
+test "the help teaches twirling, and its key doesn't twirl behind it" {
+  tab = open_game()
+  tab.click("How to play")
+  for words in ["Press Twirl to have them change places", "Twirl to change places"] {
+    expect tab.has_text(role(:dialog), words)
+  }
+
+  tab.press("t")
+  tab.click("Shall we dance?")
+  expect music(tab) == "4 bars of music left"
+}
+
 test "the game fits a phone, held either way, and plays the same there" {
   (width, height) = each((360, 740), (740, 360))
   tab = open_game()

@@ -17,7 +17,8 @@ pub view Help(on.close) {
       "dots. Only the line’s length turns them, so half a bar more swaps who arrives first."
     </p>
     <p>
-      "Drag or click to draw, in as many strokes as you like. Drag back from the tip to rub it out."
+      "Drag or click to draw, in as many strokes as you like. Drag back from the tip to rub it out. "
+      "Press Twirl to have them change places at the tip, in a little loop that takes half a bar."
     </p>
     <p>
       "To bend the line, take hold of its middle and pull. Half a bar on each side follows, so the "
