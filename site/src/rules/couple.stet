@@ -78,6 +78,21 @@ pub proof fn turning_depends_only_on_distance(here: Point, there: Point, steps: 
   claim one.broom.y - here.y == other.broom.y - there.y
 }
 
+pub proof fn half_a_bar_swaps_them(hands: Point, steps: Size, later: Size) {
+  require hands.is_on_floor() and later == steps + 24
+  claim Couple(hands, later).broom == Couple(hands, steps).mop
+  claim Couple(hands, later).mop == Couple(hands, steps).broom
+
+  arms_come_in_opposite_pairs(steps % steps_per_bar)
+}
+
+proof fn arms_come_in_opposite_pairs(step: Int) {
+  require 0 <= step < steps_per_bar
+
+  spec opposite = (step + 24) % steps_per_bar
+  claim arms[step].x + arms[opposite].x == 0 and arms[step].y + arms[opposite].y == 0
+}
+
 // Whether an arm has gone a 48th of a turn clockwise, which swings its end by 0.170 of a tile.
 pub spec fn is_one_step_round(x: Int, y: Int, next_x: Int, next_y: Int) -> Bool {
   168 * 168 < lengths.squared(next_x - x, next_y - y) < 172 * 172 and x * next_y > y * next_x
