@@ -91,6 +91,8 @@ fn go_round(edit line: Line, shape: Loop) {
   for i in 1..=half_bar {
     invariant line.plan == before.plan and line.steps() == before.steps() + i - 1
     invariant line.points[..=before.steps()] == before.points
+
+    // The steps so far have followed the loop.
     invariant every step in before.steps()..=line.steps() {
       line.points[step] == moved(tip, shape.offsets[step - before.steps()])
     }
@@ -129,7 +131,6 @@ pub proof fn a_twirl_fits_anywhere(number: Size, line: Line) {
   claim smoothest_fit(line) is not none
 
   prove is_each_room_known
-  prove has_known_tables(line.plan.tables)
 
   some_loop_fits(line.plan, line.tip())
 }

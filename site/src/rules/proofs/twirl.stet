@@ -18,10 +18,13 @@ const is_each_loop_boxed: Bool = is_boxed(1, 0, 736, 0, 736)
   and is_boxed(6, -339, 339, -902, 0)
   and is_boxed(7, 0, 736, -736, 0)
 
+// Whether the loop with this number stays inside these edges.
 fn is_boxed(number: Int, left: Int, right: Int, top: Int, bottom: Int) -> Bool {
   loops[number].offsets.all(offset => left <= offset.x <= right and top <= offset.y <= bottom)
 }
 
+// The number of a loop that fits. Before 2337, or beyond 8663 or 14,663, a wall is too near for one
+// that goes toward it.
 spec fn roomy_loop(tables: [Point], tip: Point) -> Int {
   goes_down = tip.y < 2337 or 5500 <= tip.y <= 8663
   if tables.all(center => center.x == 8500) {
