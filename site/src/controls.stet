@@ -30,12 +30,7 @@ pub view Controls() {
       <button disabled={not draft.can_redo} on.click={draft.redo_change()}>
         <Icon name={icons.redo_2}/>"Redo"
       </button>
-      // Enter would go on pressing a button for as long as it's held.
-      <button
-        disabled={not draft.can_twirl}
-        on.click={draft.add_twirl()}
-        on.keydown={if event.key == "Enter" and event.repeat { event.prevent_default() }}
-      >
+      <button disabled={not draft.can_twirl} on.click={draft.add_twirl()}>
         <Icon name={icons.refresh_cw}/>"Twirl"
       </button>
       <button disabled={@is_blank} on.click={draft.rub_out()}>
