@@ -1,7 +1,7 @@
 #!/usr/bin/env node
 // Draws and bends on the built page in Chromium, slowly and then quickly, and expects the same line.
 // A quick hand makes several moves in one frame, which the browser joins into one event. A page test
-// can't make that happen.
+// can't make that happen. It also fills the longest music with twirls.
 import assert from "node:assert/strict";
 import { spawn } from "node:child_process";
 import { once } from "node:events";
@@ -165,6 +165,22 @@ async function expect_the_same_bend(pointer) {
   assert.equal(await saved_line(), direct, `a ${pointer.name}'s route changed the bend`);
 }
 
+const music = () => evaluate(`document.querySelector(".music").innerText`);
+
+// A bar of line and then all the twirls that fit, which one quick drag back rubs out together.
+async function expect_twirls_to_fill_the_music() {
+  await clear();
+  await drag(mouse, [[13.3, 5.5]], 1);
+  for (let twirls = 0; twirls < 46; twirls += 1) {
+    assert.notEqual(await music(), "The music has run out");
+    await press_button("Twirl");
+  }
+
+  await until(`document.querySelector(".music").innerText == "The music has run out"`);
+  await drag(mouse, [[13.3, 5.5], [12, 5.5], [10.1, 5.5]], 2);
+  assert.equal(await music(), "23 bars and 2 beats of music left");
+}
+
 try {
   const { targetId } = await send("Target.createTarget", { url: `${address}/#encore` });
   ({ sessionId } = await send("Target.attachToTarget", { targetId, flatten: true }));
@@ -187,6 +203,8 @@ try {
 
     await expect_the_same_bend(pointer);
   }
+
+  await expect_twirls_to_fill_the_music();
 } finally {
   sessionId = undefined;
   server.close();
