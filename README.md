@@ -39,8 +39,8 @@ three tiles ahead of the couple, press Twirl, and click the far side of the floo
 - **A twirl is a little loop in the line,** exactly half a bar long, since only distance turns the
   couple. It ends exactly where it began, and stays within a tile of there. The partners sweep and
   mop as they go round, so twirl before they reach the dust.
-- **It works wherever the tip is,** even at the start. The loop lies to the couple's right if it
-  can, and otherwise wherever the walls and tables leave space.
+- **It works wherever the tip is,** even at the start. The loop lies to the right of the way that
+  the line is going, or else wherever the walls and tables leave space.
 - **It needs half a bar of music.** With less, the button is disabled, and `t` adds nothing.
 - **Each press adds one,** as one step of Undo, however long the key is held. A bend or a drag
   that's under way is kept first, as its own step, and ends there. Twirl is only offered while
@@ -83,6 +83,8 @@ A friend's dance can't be bent.
   itself. A sharp corner that's against a wall or a table can stop a bend early.
 - **A hairpin rubs the line out,** if the way back is within about a third of a tile of the way out.
   Undo can't bring back what was drawn and rubbed out in one stroke.
+- **A twirl that's been bent or partly rubbed out is just a loop,** so a drag has to go back round
+  it to rub it out. One at the very start has no line to drag back along, so use Rub out or Clear.
 - **Undo ends on leaving a room,** or on a reload, so a line that's cleared is gone after that. Only
   the latest line is kept, which may not be the best score's.
 - **A link is only for watching,** even the player's own.
@@ -139,6 +141,13 @@ These are proved, for every call that returns, and nearly all are about the code
 - **A line never outlasts its music, and no partner's head goes into a wall or a table,** from the
   start onward. Between steps, that's to within a hundredth of a tile.
   - That a drag finds its way along a wall or round a table is only tested.
+- **A twirl changes nothing before it, and leaves the tip exactly where it was.** It adds exactly
+  half a bar if there's that much music, and otherwise nothing. Each of its steps is within a tile
+  of the tip, and it ends with the mop and the broom exactly in each other's places. There's space
+  for one wherever a line can go, in all nine rooms. A line with twirls is a line like any other, so
+  all the rules here hold for it, including those for its tiles, its score and its link.
+  - A new room with its tables elsewhere would fail this proof, until it's extended.
+  - That one press adds one twirl, and what a later drag does to it, are only tested.
 - **A bend moves nothing outside its stretch.** Every point that's half a bar or more from the held
   one stays exactly where it was, and so do the start and the tip. A pull of zero gives the old line
   exactly. A bent line is a line like any other, so all the rules here hold for it.
@@ -184,6 +193,9 @@ These are proved, for every call that returns, and nearly all are about the code
   encore line bends the same by any route, by mouse and by finger. A friend's dance can't be bent.
   - That it keeps up was measured by hand: about 20 ms a frame on a full encore line, in Chromium
     with no GPU, of which the forecast is 4.
+- **Twirling.** The forecast that the page shows for a line with twirls is what its dance gives, for
+  the player and for a friend. A drag leaves a twirl whole or rubs it out whole, alike at any speed.
+  Random lines with twirls pass the same bending test as those without.
 - Tracing each room's hint exactly wins three stars, at four speeds.
 - The next visit finds each room's line, whatever was last done to it, and with several tabs open.
 - Links are spelled as they always have been, so old ones still open.
@@ -199,7 +211,8 @@ Beside the proofs, random dances are compared with a plain model that does its o
 In `site/src/`, `rules/` has no vars or views, and `paint/` draws on the canvas. The page's state is
 mostly in `draft.stet`, `game.stet`, `progress.stet` and `sketchbook.stet`, and its views start at
 `app.stet`. In `rules/`, a bend goes from `hold.stet` to `ribbon.stet`, which makes its curve, and
-`pacing.stet`, which cuts that into steps. `bend.stet` puts them together.
+`pacing.stet`, which cuts that into steps. `bend.stet` puts them together. `twirl.stet` has the
+twirl's loops, and `steering.stet` has what a drag does to them.
 
 It uses Stet's look, icons, dialog, toasts, shortcuts and undo. It leaves out two parts that might
 fit. The rooms are plain links and not tabs, since tabs would take the arrow keys that draw. There
