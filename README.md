@@ -45,9 +45,9 @@ three tiles ahead of the couple, press Twirl, and click the far side of the floo
 - **Each press adds one,** as one step of Undo, however long the key is held. A bend or a drag
   that's under way is kept first, as its own step, and ends there. Twirl is only offered while
   drawing.
-- **Drawing goes on from the same tip.** A drag does nothing until it's 0.6 of a tile from a twirl
-  at the tip. If it has gone back along the line, that rubs out the whole twirl, and otherwise it
-  draws on.
+- **Drawing goes on from the same tip.** A drag from the end of a twirl does nothing until it's 0.6
+  of a tile away. If it has gone back along the line, that rubs out the whole twirl, and otherwise
+  it draws on.
 - **Otherwise it's line like any other.** Rub out takes it back a little at a time, a bend reshapes
   it, and links and saved lines are spelled as before.
 
