@@ -116,62 +116,62 @@ forecast and the dance both use the line that's shown.
 
 ### Proved
 
-These are proved, for every call that returns, and nearly all are about the code in
-`site/src/rules/`. Under each is where its proof stops.
+A line is made of *steps*, each a tenth of a tile, and 48 make a bar. A partner cleans with its
+*head*, the bristles or the strings, which counts as a circle 0.6 of a tile across.
 
-- **Each tile follows the exact order of its touches.** At every step of a dance, a tile is what
-  its touches so far have made it. A dusty tile is muddy exactly when the mop came first, and shines
-  exactly when the broom came first and the mop came later. A swept or shining tile is never
-  spoiled. A partner touches just the tiles that pass partly under its head as it glides, however
-  briefly, and whoever is seen over a tile first gets there first. The two never touch one tile in
-  the same step, so there are no ties.
-  - A head counts as a circle 0.6 of a tile across, at every thousandth of a tile along the line.
-    That the page shows the floor for the right step is only tested.
+Two gaps apply throughout:
+
+- **The proofs cover the rules, and not the page around them.** It's only tested that a drag, a
+  click or a key does the right thing, that the floor and the panel show the right answer, and that
+  the browser keeps what's saved.
+- **Most don't rule out a crash or a long wait.** They show that any answer which comes is right.
+
+The rules hold for every line, whether it was drawn, bent, twirled or read from a link.
+
+- **Each tile follows the exact order of its touches,** at every step of a dance. A dusty tile is
+  muddy exactly when the mop came first, and shines exactly when the broom came first and the mop
+  came later. A swept or shining tile is never spoiled.
+- **A partner touches just the tiles that its head passes over,** however slightly or briefly. That
+  goes by every thousandth of a tile along the line. The two never touch one tile in the same step,
+  so there are no ties.
 - **The partners are always exactly opposite,** both at the steps and as they glide between them.
-  They're at arm's length, to a thousandth of a tile at a step and a hundredth in between.
-  - The painting code is handed the same places that clean the floor. What it paints there is only
-    tested.
-- **Turning depends only on distance.** Every step of a line is a tenth of a tile, to within one
-  percent, and turns the couple clockwise by a 48th of a turn, to within two percent. The turn
-  repeats exactly with each bar. Any two lines have turned the couple alike after the same number of
-  steps, even partway through one.
-  - Distance is counted in steps. Their rounding doesn't cancel out, so a slanting line can gain or
-    lose about one step in 200 against a ruler, and a bent stretch up to one in 100.
-  - This starts from a line. Turning a drag into one is only tested.
-- **A line never outlasts its music, and no partner's head goes into a wall or a table,** from the
-  start onward. Between steps, that's to within a hundredth of a tile.
-  - That a drag finds its way along a wall or round a table is only tested.
+  They're at arm's length, to within a hundredth of a tile.
+- **Turning depends only on distance,** counted in steps. Any two lines have turned the couple alike
+  after the same number of steps, even partway through one. Each step turns them clockwise by a 48th
+  of a turn, to within two percent, and each bar by exactly one turn.
+  - A step may be one percent long or short, so against a ruler a line can gain or lose up to one
+    step in 100.
+  - That a quick drag gives the same line as a slow one is only tested. See "What speed does to a
+    line".
+- **A line never outlasts its music, and no head goes into a wall or a table.** Between steps,
+  that's to within a hundredth of a tile.
 - **A twirl changes nothing before it, and leaves the tip exactly where it was.** It adds exactly
   half a bar if there's that much music, and otherwise nothing. Each of its steps is within a tile
-  of the tip, and it ends with the mop and the broom exactly in each other's places. There's space
-  for one wherever a line can go, in all nine rooms. A line with twirls is a line like any other, so
-  all the rules here hold for it, including those for its tiles, its score and its link.
-  - A new room with its tables elsewhere would fail this proof, until it's extended.
-  - That one press adds one twirl, and what a later drag does to it, are only tested.
-- **A bend moves nothing outside its stretch.** Every point that's half a bar or more from the held
-  one stays exactly where it was, and so do the start and the tip. A pull of zero gives the old line
-  exactly. A bent line is a line like any other, so all the rules here hold for it.
-  - The bend is a plain function of the old line, the held step and the pull. That the page gives it
-    those, whatever the pointer's route, is only tested.
-  - A bend that did nothing would keep this rule. What happens inside the stretch is only tested.
-- **A press holds the nearest of the line's points,** or the later in a tie, just when that's within
-  half a tile and isn't the start, and the tip is more than a tile away.
-  - Telling a click from a pull, and which dot a key holds, are only tested.
+  of the tip, and it ends with the mop and the broom exactly in each other's places.
+- **There's space for a twirl wherever a line can go,** in all nine rooms. A new room with its
+  tables elsewhere would need this proof extended.
+- **A bend moves nothing outside its stretch.** Every point that's half a bar or more along the line
+  from the held one stays exactly where it was, and so do the start and the tip. A pull of zero
+  gives the old line exactly.
+  - What happens inside the stretch is only tested. That includes following the pointer, and never
+    jumping a table.
+- **A press holds the nearest point of the line,** or the later of two that are as near. It holds
+  nothing if that point is the start or is more than half a tile away, or if the tip is within a
+  tile.
 - **A line scores just what it earned.** Each of the room's dusty tiles is scored once, as the whole
-  dance left it, and no other tile is. All three stars, the bonus and the total are exactly those
-  under "How to play", going by who touched each tile first.
-  - What the panel shows is only tested.
-- **Recording a dance keeps the better of the room's record and what the line earned,** for the
-  score and the stars separately, and changes no other room's. A room that offers no stars gives
-  none. The compiler checks that the page only adds a dance to the records from `game.finish`.
-  - It's only tested that the browser keeps the records. Saved records that are well formed are
-    believed, so a player can edit their own.
-- **While a dance is marked as a friend's, it's never recorded or saved over the player's line.**
-  This proof is in the page's state, and relies on Stet's experimental model of a page.
-  - That a link's dance is marked so, for as long as it's on the floor, is only tested.
-- **A link gives back its room and its line,** for any line of a step or more. Whatever a link says,
-  reading it can't panic, and any dance that it gives keeps its room's rules.
-  - This is about the text after the `#`. Copying and opening it are only tested.
+  dance left it, and no other tile is. The stars, the bonus and the total are exactly those under
+  "How to play". A beat that the dance has begun isn't spare.
+- **Recording a dance keeps the room's better score and its better stars,** and changes no other
+  room's. The encore gives no stars. Only the code that ends a dance can record one.
+  - That each finished dance does get recorded is only tested. Saved records are believed, so a
+    player can edit their own.
+- **A friend's dance is never recorded, or saved over the player's line,** for as long as the page
+  has it marked as a friend's. This proof relies on Stet's experimental model of a page.
+  - That a link's dance gets that mark, and keeps it, is only tested.
+- **A whole link gives back its room and its line.** No link, however damaged, can crash the code
+  that reads it, or give a dance that breaks its room's rules.
+  - Damage isn't always noticed. A link that's been cut short may play just the first part of the
+    dance, for another score, with no warning.
 
 ### Checked as it runs
 
