@@ -1,6 +1,8 @@
 import test_tabs { BrowserTab, css, open_tab, wait }
+import ./paint/shapes
 import ./player {
-  dance_through, draw, line_of, move_to, music, open_game, partner_shown, pull, tally,
+  canvas, dance_through, draw, line_of, move_to, music, open_game, partner_shown, pixel, pull,
+  tally,
 }
 import ./rules/bend
 import ./rules/grid { Point }
@@ -145,6 +147,50 @@ test "a twirl is rubbed out a little at a time by the button, or whole by a drag
   expect line_of(tab).steps() == 90 and line_of(tab).points[..=54] == twirled.points
   draw(tab, [(9.1, 5.5), (4.5, 5.5)])
   expect line_of(tab).points == approach.points[..=20]
+}
+
+fn draw_by_finger(tab: BrowserTab, places: [(F64, F64)]) {
+  for i, (x, y) in places {
+    (left, top) = pixel(tab, x, y)
+    if i == 0 { tab.finger_down(canvas(), left, top) } else { tab.finger_move(canvas(), left, top) }
+  }
+
+  tab.finger_up()
+}
+
+test "dragging back rubs a twirl out, by mouse or by finger, round its loop or straight past it" {
+  set_time_limit(120s)
+  tab = open_approach()
+  tab.press("t")
+  draw(tab, [(14.5, 5.5)])
+  round: List<(F64, F64)> = [
+    (14.5, 5.5), (5.5, 5.5), (5.1, 5.7), (5.1, 6.2), (5.5, 6.4), (5.9, 6.2), (5.9, 5.7), (5.5, 5.5),
+    (2.5, 5.5),
+  ]
+
+  for way_back in [round, [(14.5, 5.5), (2.5, 5.5)]] {
+    for is_finger in [false, true] {
+      if is_finger { draw_by_finger(tab, way_back) } else { draw(tab, way_back) }
+      expect music(tab) == "5 bars of music left" and tab.is_disabled("Clear")
+      tab.click("Undo")
+      expect music(tab) == "2 bars of music left"
+      expect tally(tab) == "3 shining, 0 swept, 0 muddy, 0 dusty"
+    }
+  }
+}
+
+test "a drag draws on from a twirl, even straight across its loop" {
+  set_time_limit(120s)
+  tab = open_approach()
+  tab.press("t")
+  twirled = line_of(tab)
+  for (to, tip) in [((5.5, 8.5), (5.5, 8.1)), ((5.5, 2.5), (5.5, 2.9)), ((8.5, 5.5), (8.1, 5.5))] {
+    draw(tab, [(5.5, 5.5), to])
+    expect line_of(tab).steps() == 80 and line_of(tab).points[..=54] == twirled.points
+    expect shapes.in_tiles(line_of(tab).tip()) == tip
+    expect music(tab) == "3 bars and 1 beat of music left"
+    tab.click("Undo")
+  }
 }
 
 test "a twirl in the encore sweeps and mops, just as its forecast says" {

@@ -229,6 +229,13 @@ test "dragging back along the line rubs out the twirls that it passes, and no ot
   }
 }
 
+test "dragging back round two twirls in turn rubs out both" {
+  var line = twirled_line(2)
+  way_back = line.points[10..].reversed().map(point => (point.x, point.y))
+  drag_through(edit line, way_back)
+  expect line == straight_line(dusty_room(), 10)
+}
+
 test "twirls that are only a step or two apart are rubbed out together" {
   var line = twirled_line(1)
   for _ in 0..each(1, 2, 3, 4, 5) { expect step_toward(edit line, Point { x: 9500, y: 5500 }) }
