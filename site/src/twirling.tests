@@ -179,6 +179,18 @@ test "dragging back rubs a twirl out, by mouse or by finger, round its loop or s
   }
 }
 
+test "a twirl just after a sharp corner is dragged off with the corner" {
+  set_time_limit(120s)
+  tab = open_game("/#first-steps")
+  draw(tab, [(8.5, 5.5)])
+  corner: (F64, F64)? = each(some((8.2, 5.2)), some((8.25, 5.1)), none)
+  if corner is some(place) { draw(tab, [place]) } else { tab.press("left") }
+  tab.press("t")
+  draw(tab, [shapes.in_tiles(line_of(tab).tip()), (8.5, 5.5), (5.5, 5.5)])
+  expect line_of(tab).points == approach.points
+  expect music(tab) == "3 bars and 1 beat of music left"
+}
+
 test "a drag draws on from a twirl, even straight across its loop" {
   set_time_limit(120s)
   tab = open_approach()
