@@ -45,9 +45,10 @@ three tiles ahead of the couple, press Twirl, and click the far side of the floo
 - **Each press adds one,** as one step of Undo, however long the key is held. A bend or a drag
   that's under way is kept first, as its own step, and ends there. Twirl is only offered while
   drawing.
-- **Drawing goes on from the same tip.** A drag from the end of a twirl does nothing until it's 0.6
-  of a tile away. If it has gone back along the line, that rubs out the whole twirl, and otherwise
-  it draws on.
+- **Dragging back rubs it out whole,** whether you go round its loop or skip it, and drawing goes on
+  from the same tip. A drag draws nothing while it's *on the twirl*, which is within 0.6 of a tile
+  of its end or 0.4 of its loop. The twirl goes once the drag has been all the way round the loop,
+  in either direction, or has left it by going back along the line. Any other way out draws on.
 - **Otherwise it's line like any other.** Rub out takes it back a little at a time, a bend reshapes
   it, and links and saved lines are spelled as before.
 
@@ -83,8 +84,13 @@ A friend's dance can't be bent.
   itself. A sharp corner that's against a wall or a table can stop a bend early.
 - **A hairpin rubs the line out,** if the way back is within about a third of a tile of the way out.
   Undo can't bring back what was drawn and rubbed out in one stroke.
+- **A drag that stops on a twirl leaves it there,** unless it has been round the loop to within a
+  quarter of a tile. So a drag across the loop has to go 1.3 tiles before it draws. And if the line
+  before a twirl is too short to lead off it, as at the very start, go round the loop or use Rub out.
+- **Where a loop lies along the line that led to it,** as it may by a corner or a wall, a drag
+  across the loop is also a drag back, and rubs it out. Click to draw that way.
 - **A twirl that's been bent or partly rubbed out is just a loop,** so a drag has to go back round
-  it to rub it out. One at the very start has no line to drag back along, so use Rub out or Clear.
+  it to rub it out.
 - **Undo ends on leaving a room,** or on a reload, so a line that's cleared is gone after that. Only
   the latest line is kept, which may not be the best score's.
 - **A link is only for watching,** even the player's own.
@@ -194,7 +200,9 @@ The rules hold for every line, whether it was drawn, bent, twirled or read from 
   - That it keeps up was measured by hand: about 20 ms a frame on a full encore line, in Chromium
     with no GPU, of which the forecast is 4.
 - **Twirling.** The forecast that the page shows for a line with twirls is what its dance gives, for
-  the player and for a friend. A drag leaves a twirl whole or rubs it out whole, alike at any speed.
+  the player and for a friend. Random lines with twirls and sharp corners are rubbed out by dragging
+  back, round their loops or past them. A drag leaves a twirl whole or rubs it out whole, alike at
+  any speed, and one that sets off clear of the line draws on.
   Random lines with twirls pass the same bending test as those without.
 - Tracing each room's hint exactly wins three stars, at four speeds.
 - The next visit finds each room's line, whatever was last done to it, and with several tabs open.
@@ -212,7 +220,7 @@ In `site/src/`, `rules/` has no vars or views, and `paint/` draws on the canvas.
 mostly in `draft.stet`, `game.stet`, `progress.stet` and `sketchbook.stet`, and its views start at
 `app.stet`. In `rules/`, a bend goes from `hold.stet` to `ribbon.stet`, which makes its curve, and
 `pacing.stet`, which cuts that into steps. `bend.stet` puts them together. `twirl.stet` has the
-twirl's loops, and `steering.stet` has what a drag does to them.
+twirl's loops, `steering.stet` has what a drag draws, and `retracing.stet` what it rubs out.
 
 It uses Stet's look, icons, dialog, toasts, shortcuts and undo. It leaves out two parts that might
 fit. The rooms are plain links and not tabs, since tabs would take the arrow keys that draw. There

@@ -7,7 +7,7 @@ import ./rules/grid { Point }
 import ./rules/hold
 import ./rules/line { Line }
 import ./rules/rooms
-import ./rules/steering
+import ./rules/steering { Drag }
 import ./rules/twirl
 import ./sketchbook
 import ./sound
@@ -22,7 +22,7 @@ const pull_per_press = grid.tile_size / 10
 const click_range = grid.tile_size / 5
 
 // A drag that's under way. `before` is the line that Undo will bring back.
-data Stroke { pointer_id: Int, pointer: Point, before: Line }
+data Stroke { pointer_id: Int, drag: Drag, before: Line }
 
 // A bend that's under way. The held point is at `step` of the line `before`, and at `step_now` of
 // the line on the floor. If there's no `press`, it's held by the keys.
@@ -83,7 +83,7 @@ pub fn press(pointer_id: Int, pointer: Point) {
       press: Press { pointer_id, place: pointer },
     }
   } else {
-    @stroke = Stroke { pointer_id, pointer, before: @path }
+    @stroke = Stroke { pointer_id, drag: Drag(pointer), before: @path }
     steering.press(edit @path, pointer)
   }
 }
@@ -91,10 +91,7 @@ pub fn press(pointer_id: Int, pointer: Point) {
 // A stroke follows each of the places that the pointer has passed, and a bend only the last.
 pub fn drag(pointer_id: Int, places: [Point]) {
   if edit @stroke is some(held) and held.pointer_id == pointer_id {
-    for pointer in places {
-      steering.drag(edit @path, held.pointer, pointer)
-      held.pointer = pointer
-    }
+    for pointer in places { held.drag.move_to(edit @path, pointer) }
   }
 
   edit gripped = @grip else return

@@ -1,6 +1,6 @@
 import ../rules/helpers { Leg, dusty_room }
 import ../rules/line { Line }
-import ../rules/steering
+import ../rules/steering { Drag }
 
 // In a picture this wide, a pixel is a thousandth of a tile, so that nothing is lost to rounding.
 fn under(x: Int, y: Int) -> Point { point_under(F64(x), F64(y), 18_000.0) }
@@ -9,15 +9,12 @@ fn under(x: Int, y: Int) -> Point { point_under(F64(x), F64(y), 18_000.0) }
 fn drag_along(legs: [Leg], speed: Int) -> Line {
   var line = Line(dusty_room(bars: 24, tables: [Point { x: 8500, y: 5500 }]))
   var x = 3000, y = 8000
-  var reported = under(x, y)
+  var drag = Drag(under(x, y))
   for leg in legs {
     for move in 1..=Int(leg.moves) {
       x += leg.across
       y += leg.down
-      if move % speed == 0 or move == leg.moves {
-        steering.drag(edit line, reported, under(x, y))
-        reported = under(x, y)
-      }
+      if move % speed == 0 or move == leg.moves { drag.move_to(edit line, under(x, y)) }
     }
   }
 

@@ -1,7 +1,7 @@
 import ./grid { Point }
 import ./line { Line }
 import ./plan { Plan }
-import ./steering
+import ./steering { Drag }
 import ./tile { Tile }
 
 // A straight part of a drag, as it's reported when it's slow: one small move, many times over.
@@ -25,6 +25,7 @@ pub fn straight_line(plan: Plan, steps: Int) -> Line {
 // Drags from the tip through each corner, and reports each leg in this many moves.
 pub fn drag_through(edit line: Line, corners: [(Int, Int)], moves: Int = 1) {
   var pointer = line.tip()
+  var drag = Drag(pointer)
   for (x, y) in corners {
     from = pointer
     for move in 1..=moves {
@@ -33,7 +34,7 @@ pub fn drag_through(edit line: Line, corners: [(Int, Int)], moves: Int = 1) {
         y: from.y + (y - from.y) * move / moves,
       }
 
-      steering.drag(edit line, pointer, to)
+      drag.move_to(edit line, to)
       pointer = to
     }
   }

@@ -4,7 +4,7 @@ import ./helpers { drag_through, straight_line }
 import ./line { Line }
 import ./plan { Plan }
 import ./rooms
-import ./steering
+import ./steering { Drag }
 import ./twirl
 
 // A way to draw more. A flick is a few steps in any direction, such as an arrow key takes.
@@ -88,6 +88,55 @@ test "dragging back ends the line there, whichever loops it goes round or skips"
   expect line == straight_line(plan_for(0), 10)
 }
 
+test "a line that's folded among its twirls is rubbed out too" {
+  corner = Turn { move: :click(0, 0), twirls: 0 }
+  turns: List<Turn> = each(
+    [
+      Turn { ..corner, twirls: 1 },
+      Turn { move: :flick(0, 1, 1), twirls: 0 },
+      Turn { ..corner, twirls: 2 },
+      Turn { move: :stay, twirls: 1 },
+    ],
+    [corner, Turn { move: :flick(0, 1, 6), twirls: 1 }, Turn { ..corner, twirls: 1 }],
+  )
+
+  drawing = drawn(straight_line(plan_for(0), 40), turns)
+  for passings in [[Passing.round; 3], [:round, :round, :skip]] {
+    var line = copy drawing.line
+    drag_through(edit line, way_back(drawing, 10, passings))
+    expect line == straight_line(plan_for(0), 10)
+  }
+}
+
+// What's left of a straight line with twirls, after a hand goes back by every fourth of its points.
+fn left_by_a_loose_hand(gaps: [(u8, u8)], passings: [Passing], wobbles: [(i8, i8)]) -> Size {
+  turns = gaps.map(((steps, twirls)) => Turn { move: :flick(1, 0, steps), twirls })
+  drawing = drawn(straight_line(plan_for(0), 40), turns)
+  var places = List<(Int, Int)>()
+  for i, (x, y) in way_back(drawing, 10, passings) {
+    (across, down) = wobbles[i % wobbles.size]
+    if i % 4 == 0 { places.push((x + Int(across), y + Int(down))) }
+  }
+
+  var line = copy drawing.line
+  drag_through(edit line, places + [(2500, 5500)])
+  line.steps()
+}
+
+expect left_by_a_loose_hand(
+  [(0, 2), (4, 2), (4, 2), (4, 2)],
+  [:skip, :other_way_round, :skip],
+  [(0, 0), (0, 0), (0, 0), (0, 0), (0, 0), (0, 0), (0, 13)],
+) == 0
+
+test "a hand that wobbles and cuts into the loops still rubs a straight line out" (
+  gaps: [(u8, u8); 4],
+  passings: [Passing; 3],
+  wobbles: [(i8, i8); 7],
+) {
+  expect left_by_a_loose_hand(gaps, passings, wobbles) == 0
+}
+
 test "no drag leaves part of a twirl, however it strays from the line" (
   room: u8,
   turns: [Turn; 4],
@@ -97,19 +146,19 @@ test "no drag leaves part of a twirl, however it strays from the line" (
   drawing = drawn(Line(plan_for(room)), turns)
   var line = copy drawing.line
   var pointer = line.tip(), kept = line.steps()
+  var drag = Drag(pointer)
   for i, (x, y) in way_back(drawing, 0, passings) {
     (across, down) = strays[i / 4 % strays.size]
     place = Point { x: x + 3 * Int(across), y: y + 3 * Int(down) }
 
     // These moves are too small to both rub out and draw, so none can hide what it left.
     while pointer != place {
-      next = Point {
+      pointer = Point {
         x: place.x.clamp(pointer.x - 20, pointer.x + 20),
         y: place.y.clamp(pointer.y - 20, pointer.y + 20),
       }
 
-      steering.drag(edit line, pointer, next)
-      pointer = next
+      drag.move_to(edit line, pointer)
       kept = min(kept, line.steps())
       expect not drawing.twirl_ends.any(end => end - 24 < kept < end)
     }

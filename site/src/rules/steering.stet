@@ -3,14 +3,10 @@ import math { tau }
 import ./couple { stride }
 import ./grid { Point }
 import ./line { Line }
-import ./twirl
+import ./retracing { Trail }
 
 // The tip trails this far behind a drag, so that the shaking of a slow hand adds no distance.
-const slack = 400
-
-// A twirl at the tip holds still for longer, so that a finger which takes hold just behind it can
-// set off sideways without rubbing it out.
-const twirl_slack = 600
+pub const slack = 400
 
 // A quick drag is reported in a few long moves, and a slow one in many short ones. Only the places
 // where they cross a mesh this fine are followed, and those are the same at any speed.
@@ -26,14 +22,20 @@ pub fn press(edit line: Line, place: Point) {
   if not is_within(line.tip(), pointer, slack) { approach(edit line, pointer, stride / 2) }
 }
 
+// A pointer that's dragging. It belongs to one line, which nothing else may change meanwhile.
+pub type Drag { place: Point, trail: Trail }
+
+pub fn Drag.new(place: Point) -> Drag { Drag { place, trail: Trail() } }
+
 // Follows a pointer that has moved. Going back along the line rubs it out.
-pub fn drag(edit line: Line, from: Point, to: Point) {
-  for place in crossings(from, to) {
+pub fn Drag.move_to(edit self, edit line: Line, to: Point) {
+  for place in crossings(@place, to) {
     // Moving `to` onto the floor instead would bend a long move more than several short ones.
     pointer = place.nearest_on_floor()
-    while retraced_to(line, pointer) is some(step) { line.rub_out(line.steps() - step) }
-    if not is_on_twirl(line, pointer) { approach(edit line, pointer, slack) }
+    if not @trail.retrace(edit line, pointer) { approach(edit line, pointer, slack) }
   }
+
+  @place = to
 }
 
 // Where a move crosses the mesh, in order. Its start belongs to the move before it.
@@ -58,29 +60,6 @@ fn mesh_lines(from: Int, to: Int) -> List<Int> {
   }
 
   lines
-}
-
-// The earlier step that the pointer has gone back to, if any.
-fn retraced_to(line: Line, pointer: Point) -> Size? {
-  if not twirl.ends_at(line, line.steps()) {
-    return if is_retracing(line, pointer) { line.steps() - 1 } else { none }
-  }
-
-  // A twirl goes whole or not at all, and the pointer needn't go round it.
-  if is_on_twirl(line, pointer) { return none }
-  var behind = line.steps()
-  for _ in 0..twirl_slack / stride { behind = max(twirl.step_before_any(line, behind) - 1, 0) }
-
-  if is_within(line.points[behind], pointer, slack) { behind } else { none }
-}
-
-fn is_on_twirl(line: Line, pointer: Point) -> Bool {
-  twirl.ends_at(line, line.steps()) and is_within(line.tip(), pointer, twirl_slack)
-}
-
-fn is_retracing(line: Line, pointer: Point) -> Bool {
-  if line.steps() == 0 or not is_within(line.tip(), pointer, slack) { return false }
-  line.points[line.steps() - 1].distance_squared(pointer) < line.tip().distance_squared(pointer)
 }
 
 fn approach(edit line: Line, target: Point, gap: Int) {
@@ -127,6 +106,6 @@ fn share_of_stride(share: F64) -> Int {
   (share * F64(stride)).round().to_int_clamped(-stride, stride)
 }
 
-fn is_within(one: Point, other: Point, distance: Int) -> Bool {
+pub fn is_within(one: Point, other: Point, distance: Int) -> Bool {
   one.distance_squared(other) <= distance * distance
 }

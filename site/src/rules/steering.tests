@@ -102,16 +102,13 @@ test "a line that has slid along a wall can still be led back along it" {
 // Drags along the legs, as far as the floor's edge, and reports this many of their moves as one.
 fn drag_along(legs: [Leg], speed: Int, from: Line = Line(room_with_table)) -> Line {
   var line = copy from
-  var reported = from.tip()
+  var drag = Drag(from.tip())
   var pointer = from.tip()
   for leg in legs {
     for move in 1..=Int(leg.moves) {
       next = Point { x: pointer.x + leg.across, y: pointer.y + leg.down }
       if next.is_on_floor() { pointer = next }
-      if move % speed == 0 or move == leg.moves {
-        drag(edit line, reported, pointer)
-        reported = pointer
-      }
+      if move % speed == 0 or move == leg.moves { drag.move_to(edit line, pointer) }
     }
   }
 
@@ -133,10 +130,10 @@ test "a shaking hand soon stops adding distance, wherever it rests" (
   corners = places.map(((x, y)) => (Int(x) * 66, Int(y) * 43))
   drag_through(edit line, corners)
   tremor = shake.map(((x, y)) => Point { x: corners[2].0 + x / 2, y: corners[2].1 + y / 2 })
-  var longest = 0
+  var drag = Drag(tremor[0]), longest = 0
   for round in 0..30 {
     for i in 0..4 {
-      drag(edit line, tremor[i], tremor[(i + 1) % 4])
+      drag.move_to(edit line, tremor[(i + 1) % 4])
       if round < 10 { longest = max(longest, line.steps()) } else { expect line.steps() <= longest }
     }
   }
@@ -201,7 +198,8 @@ test "a drag goes on from a twirl and leaves it whole, even if it takes hold beh
   ] {
     for to in [(9500, 5500), (5500, 2000), (5500, 9000), (8500, 8500)] {
       var line = copy before
-      drag(edit line, Point { x, y }, Point { x: to.0, y: to.1 })
+      var drag = Drag(Point { x, y })
+      drag.move_to(edit line, Point { x: to.0, y: to.1 })
       expect line.steps() > before.steps() + 25 and line.points[..=before.steps()] == before.points
     }
   }
@@ -224,7 +222,8 @@ test "dragging back along the line rubs out the twirls that it passes, and no ot
     var line = copy before
     drag_through(edit line, [(9500, 5500), (9000, y), (5300, y)], moves: moves)
     expect line == before
-    drag(edit line, Point { x: 5300, y }, Point { x: 3500, y })
+    var drag = Drag(Point { x: 5300, y })
+    drag.move_to(edit line, Point { x: 3500, y })
     expect line == straight_line(dusty_room(), 10)
   }
 }
@@ -234,6 +233,35 @@ test "dragging back round two twirls in turn rubs out both" {
   way_back = line.points[10..].reversed().map(point => (point.x, point.y))
   drag_through(edit line, way_back)
   expect line == straight_line(dusty_room(), 10)
+}
+
+test "going once round a loop rubs out one twirl, at any speed, even at the start" {
+  (steps, moves) = (each(0, 30), each(1, 2, 100))
+  var line = straight_line(dusty_room(), steps)
+  twirl.add(edit line)
+  x = line.tip().x
+  round = [(-400, 5700), (-400, 6200), (0, 6400), (400, 6200), (400, 5700), (0, 5500)]
+  drag_through(edit line, round.map(((across, y)) => (x + across, y)), moves: moves)
+  expect line == straight_line(dusty_room(), steps)
+}
+
+test "a drag across a loop draws nothing until it's clear, and coming back keeps the twirl" {
+  var line = twirled_line(1)
+  drag_through(edit line, [(5500, 6800)])
+  expect line == twirled_line(1)
+  drag_through(edit line, [(5500, each(6400, 6820)), (5500, 5500), (8500, 5500)])
+  expect line.steps() == 80 and line.points[..=54] == twirled_line(1).points
+}
+
+test "a drag draws on from a twirl after a hairpin, unless it goes back to the hairpin first" {
+  var line = straight_line(dusty_room(), 60)
+  for _ in 0..4 { expect step_toward(edit line, Point { x: 0, y: 5500 }) }
+  twirl.add(edit line)
+  var onward = copy line
+  drag_through(edit onward, [(5500, 5500)])
+  expect onward.steps() == 110 and onward.points[..=88] == line.points
+  drag_through(edit line, [(8500, 5500), (5500, 5500)])
+  expect line == straight_line(dusty_room(), 30)
 }
 
 test "twirls that are only a step or two apart are rubbed out together" {
