@@ -3,78 +3,9 @@
 // A quick hand makes several moves in one frame, which the browser joins into one event. A page test
 // can't make that happen. It also fills the longest music with twirls.
 import assert from "node:assert/strict";
-import { spawn } from "node:child_process";
-import { once } from "node:events";
-import { mkdtemp, readFile, rm } from "node:fs/promises";
-import { createServer } from "node:http";
-import { tmpdir } from "node:os";
-import { extname, join } from "node:path";
-import { setTimeout as sleep } from "node:timers/promises";
-
-const { SITE, CHROME_PATH, CHROME } = process.env;
-const types = {
-  ".html": "text/html",
-  ".js": "text/javascript",
-  ".css": "text/css",
-  ".wasm": "application/wasm",
-};
-
-const server = createServer(async (request, response) => {
-  const file = join(SITE, request.url === "/" ? "index.html" : request.url);
-  const body = await readFile(file).catch(() => null);
-  response.writeHead(body ? 200 : 404, { "content-type": types[extname(file)] ?? "text/plain" });
-  response.end(body);
-}).listen(0, "127.0.0.1");
-
-await once(server, "listening");
-const address = `http://127.0.0.1:${server.address().port}`;
-
-// This only opens the project's own page, and Chromium's sandbox won't start in most containers.
-const profile = await mkdtemp(join(tmpdir(), "waltz-"));
-const chromium = spawn(
-  CHROME_PATH || CHROME || "chromium",
-  ["--headless", "--no-sandbox", "--remote-debugging-pipe", `--user-data-dir=${profile}`],
-  { stdio: ["ignore", "ignore", "ignore", "pipe", "pipe"], timeout: 240_000 },
-);
-
-// Chromium's messages are JSON, each followed by a zero byte.
-const waiting = [];
-let unread = "";
-let sessionId;
-chromium.stdio[4].setEncoding("utf8").on("data", text => {
-  const messages = (unread + text).split("\0");
-  unread = messages.pop();
-  for (const message of messages.map(JSON.parse)) waiting[message.id]?.(message);
-});
-
-const has_exited = once(chromium, "exit");
-
-async function send(method, params) {
-  const reply = new Promise(resolve => waiting.push(resolve));
-  const message = { id: waiting.length - 1, sessionId, method, params };
-  chromium.stdio[3].write(JSON.stringify(message) + "\0");
-  const { result, error } = await Promise.race([reply, has_exited]);
-  assert(result, `${method} failed: ${error?.message ?? "Chromium has gone"}`);
-  return result;
-}
-
-async function evaluate(expression) {
-  return (await send("Runtime.evaluate", { expression, returnByValue: true })).result.value;
-}
-
-async function until(expression) {
-  while (!(await evaluate(expression))) await sleep(20);
-}
-
-function mouse(step, { x, y }) {
-  const type = { down: "mousePressed", move: "mouseMoved", up: "mouseReleased" }[step];
-  return send("Input.dispatchMouseEvent", { type, x, y, button: "left" });
-}
-
-function finger(step, pixel) {
-  const type = { down: "touchStart", move: "touchMove", up: "touchEnd" }[step];
-  return send("Input.dispatchTouchEvent", { type, touchPoints: step === "up" ? [] : [pixel] });
-}
+import {
+  drag, evaluate, finger, mouse, music, press_button, until, with_page,
+} from "./helpers/chromium.mjs";
 
 // A path that wanders off from the couple's hands. The same seed gives the same path.
 function scribble(seed) {
@@ -90,35 +21,9 @@ function scribble(seed) {
   return places;
 }
 
-async function press_button(label) {
-  await evaluate(`[...document.querySelectorAll("button")]
-    .find(button => button.innerText == "${label}").click()`);
-}
-
 async function clear() {
   await press_button("Clear");
   await until(`document.querySelector(".music").innerText.startsWith("24 bars")`);
-}
-
-// Drags through these places, which are in tiles, with this many moves in each frame.
-async function drag(pointer, places, moves_per_frame) {
-  await evaluate(`window.events = 0; window.onpointermove = () => { events += 1 }`);
-  const box = await evaluate(`document.querySelector("#floor").getBoundingClientRect().toJSON()`);
-  const pixels = places.map(([x, y]) => ({
-    x: Math.round(box.x + ((x + 0.5) * box.width) / 18),
-    y: Math.round(box.y + ((y + 2.5) * box.width) / 18),
-  }));
-
-  await pointer("down", pixels[0]);
-  for (let i = 1; i < pixels.length; i += moves_per_frame) {
-    // Keeping the page busy holds the frame open until all of its moves have come.
-    if (moves_per_frame > 1) evaluate(`for (const end = Date.now() + 100; Date.now() < end; );`);
-    await Promise.all(pixels.slice(i, i + moves_per_frame).map(pixel => pointer("move", pixel)));
-  }
-
-  await pointer("up", pixels.at(-1));
-  await evaluate(`window.has_drawn = false; requestAnimationFrame(() => { has_drawn = true })`);
-  await until("has_drawn");
 }
 
 // Returns the floor that a new line would leave, and how many events the page was sent.
@@ -165,8 +70,6 @@ async function expect_the_same_bend(pointer) {
   assert.equal(await saved_line(), direct, `a ${pointer.name}'s route changed the bend`);
 }
 
-const music = () => evaluate(`document.querySelector(".music").innerText`);
-
 // A bar of line and then all the twirls that fit, which one quick drag back rubs out together.
 async function expect_twirls_to_fill_the_music() {
   await clear();
@@ -181,13 +84,7 @@ async function expect_twirls_to_fill_the_music() {
   assert.equal(await music(), "23 bars and 2 beats of music left");
 }
 
-try {
-  const { targetId } = await send("Target.createTarget", { url: `${address}/#encore` });
-  ({ sessionId } = await send("Target.attachToTarget", { targetId, flatten: true }));
-  const window = { width: 1000, height: 600, deviceScaleFactor: 1, mobile: false };
-  await send("Emulation.setDeviceMetricsOverride", window);
-  await until(`document.querySelector("h2")?.innerText == "9. Encore"`);
-
+await with_page("encore", [], async () => {
   const circle = Array.from({ length: 49 }, (_, i) => {
     const angle = (2 * Math.PI * i) / 48;
     return [11.5 - 3 * Math.cos(angle), 5.5 - 3 * Math.sin(angle)];
@@ -205,10 +102,4 @@ try {
   }
 
   await expect_twirls_to_fill_the_music();
-} finally {
-  sessionId = undefined;
-  server.close();
-  await send("Browser.close").catch(() => {});
-  await has_exited;
-  await rm(profile, { recursive: true, force: true, maxRetries: 5 });
-}
+});
