@@ -1,6 +1,6 @@
 // The game on a phone that's held sideways.
 import test_tabs { BoundingBox, BrowserTab, css, open_blank_tab, wait }
-import ./player { canvas, music, pixel }
+import ./player { canvas, dance_through, music, pixel }
 
 with test_tabs
 
@@ -56,4 +56,37 @@ test "a small phone shows the whole picture, and swipes beside it reach the butt
   tab.tap("Dance")
   wait(5s)
   expect tab.texts(css(".verdict .total")) == ["Score 440"]
+}
+
+// Real screens, some with the browser's bars taken off, and each side of the style sheets' limits.
+const screens: List<(Int, Int)> = [
+  (568, 320), (568, 540), (592, 360), (640, 320), (640, 480), (640, 540), (641, 360), (667, 331),
+  (700, 500), (701, 501), (720, 540), (740, 360), (780, 320), (844, 390), (932, 430), (1000, 320),
+]
+
+fn Phone.expect_a_fit(self) {
+  expect not @tab.overflows_horizontally(css("html, .panel, nav, button"))
+  picture = @tab.bounding_box(canvas())
+  expect @shows(picture) and picture.width >= 300.0
+
+  // Everything else has its place on the screen, and the picture leaves a hand's space to swipe in.
+  expect picture.x + picture.width + 150.0 <= @width
+  for box in @tab.bounding_boxes(css("button, nav a")) {
+    expect @shows(BoundingBox { ..box, y: 0.0 }) and not box.overlaps(picture)
+  }
+}
+
+test "every sideways screen has the whole picture in sight, at the page's top and at its end" {
+  set_time_limit(120s)
+  tab = open_phone(740, 360).tab
+  if each(false, true) { dance_through(tab, [(14.5, 5.5)]) }
+  for (width, height) in screens {
+    tab.resize(width, height)
+    phone = Phone { tab, width: F64(width), height: F64(height) }
+    phone.expect_a_fit()
+    tab.scroll_by(canvas(), 0.0, 2000.0)
+    phone.expect_a_fit()
+    expect tab.bounding_boxes(css("nav a, footer button")).all(box => phone.shows(box))
+    tab.scroll_by(canvas(), 0.0, -2000.0)
+  }
 }
