@@ -208,6 +208,8 @@ The rules hold for every line, whether it was drawn, bent, twirled or read from 
 - The next visit finds each room's line, whatever was last done to it, and with several tabs open.
 - Links are spelled as they always have been, so old ones still open.
 - The line on the floor is the open room's. That's tried after every event of every page test.
+- **Sideways phones.** On sixteen screens from 568 by 320 up, the whole picture stays in sight and
+  nothing sticks out. On three, swipes beside the picture reach the buttons and draw nothing.
 - The page: what the canvas and the panel show, Undo, interrupted gestures, saving, a phone's
   layout, and that each key has a button, but for the arrows and those that bend. Tests check which
   notes are played, but nobody has listened to them.

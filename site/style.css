@@ -69,7 +69,23 @@ h1 em {
   font-size: 0.7em;
 }
 
-@media (max-width: 640px), (max-aspect-ratio: 1) {
+/* On a small screen that's held sideways, the picture and the rooms stay in sight, and the rest is
+   swiped past beside them. The 76 pixels are the rooms and the padding. */
+@media (orientation: landscape) and (max-width: 740px) and (max-height: 540px),
+  (orientation: landscape) and (max-height: 390px) {
+  main {
+    grid-template-columns: minmax(0, calc((100dvh - 76px) * 18 / 14)) min(310px, 38vw);
+    gap: 8px;
+    padding: 8px;
+  }
+
+  .ballroom { top: 8px }
+  .ballroom > nav { gap: 2px }
+  h1 { padding-inline: 6px; font-size: 1.4rem }
+}
+
+/* One column is only for a screen that's tall enough to show the picture at its full width. */
+@media (max-width: 640px) and (min-height: 541px), (max-aspect-ratio: 1) {
   main {
     grid-template: "header" "ballroom" "panel" / minmax(0, 1fr);
     gap: 10px;

@@ -1,5 +1,6 @@
 footer {
   display: flex;
+  flex-wrap: wrap;
   gap: 8px;
   margin-top: auto;
 }
