@@ -81,7 +81,9 @@ export async function evaluate(expression) {
 }
 
 export async function until(expression) {
-  while (!(await evaluate(expression))) await sleep(20);
+  for (const end = Date.now() + 60_000; !(await evaluate(expression)); await sleep(20)) {
+    assert(Date.now() < end, `this never came true: ${expression}`);
+  }
 }
 
 export function mouse(step, { x, y }) {
@@ -94,10 +96,12 @@ export function finger(step, pixel) {
   return send("Input.dispatchTouchEvent", { type, touchPoints: step === "up" ? [] : [pixel] });
 }
 
-export async function press_button(label) {
-  await evaluate(`[...document.querySelectorAll("button")]
-    .find(button => button.innerText == "${label}").click()`);
-}
+// An expression for the button that has this label.
+export const button = label =>
+  `[...document.querySelectorAll("button")].find(button => button.innerText == "${label}")`;
+
+export const press_button = label => evaluate(`${button(label)}.click()`);
+export const box_of = element => evaluate(`${element}.getBoundingClientRect().toJSON()`);
 
 export function resize(width, height, mobile = false) {
   return send("Emulation.setDeviceMetricsOverride", { width, height, deviceScaleFactor: 1, mobile });
@@ -119,7 +123,7 @@ export const music = () => evaluate(`document.querySelector(".music").innerText`
 // Drags through these places, which are in tiles, with this many moves in each frame.
 export async function drag(pointer, places, moves_per_frame = 1) {
   await evaluate(`window.events = 0; window.onpointermove = () => { events += 1 }`);
-  const box = await evaluate(`document.querySelector("#floor").getBoundingClientRect().toJSON()`);
+  const box = await box_of(`document.querySelector("#floor")`);
   const pixels = places.map(([x, y]) => ({
     x: Math.round(box.x + ((x + 0.5) * box.width) / 18),
     y: Math.round(box.y + ((y + 2.5) * box.width) / 18),

@@ -1,0 +1,53 @@
+#!/usr/bin/env node
+// Crashes Chromium's GPU process under the built page, and expects the picture to come back.
+import assert from "node:assert/strict";
+import {
+  drag, evaluate, mouse, next_frame, press_button, send, send_to_browser, until, with_page,
+} from "./helpers/chromium.mjs";
+
+// With these, canvases live in the GPU process, even on a machine that has no GPU.
+const flags = [
+  "--enable-gpu", "--ignore-gpu-blocklist", "--enable-gpu-rasterization", "--use-gl=angle",
+  "--use-angle=swiftshader", "--enable-unsafe-swiftshader", "--disable-gpu-process-crash-limit",
+];
+
+// Reading the page's own canvas could move it off the GPU, so this reads a copy.
+const helpers = `
+  window.floor = document.querySelector("#floor");
+  window.restarts = 0;
+  floor.addEventListener("contextrestored", () => { restarts += 1 });
+
+  window.pixels_of = picture => {
+    const pen = new OffscreenCanvas(floor.width, floor.height).getContext("2d");
+    pen.drawImage(picture, 0, 0);
+    return pen.getImageData(0, 0, floor.width, floor.height).data;
+  };
+
+  window.matches = (picture, expected) =>
+    pixels_of(picture).every((value, i) => Math.abs(value - expected[i]) <= 2);
+`;
+
+async function remember_picture() {
+  await next_frame();
+  await next_frame();
+  await evaluate("window.before = pixels_of(floor), null");
+  assert.equal(await evaluate("before.at(-1)"), 255, "the picture was blank to begin with");
+}
+
+async function restart_graphics() {
+  const restarts = await evaluate("restarts");
+  await send_to_browser("Browser.crashGpuProcess");
+  await until(`restarts > ${restarts}`);
+}
+
+await with_page("long-way", flags, async () => {
+  // This stills the couple, so that one frame is just like the next.
+  const features = [{ name: "prefers-reduced-motion", value: "reduce" }];
+  await send("Emulation.setEmulatedMedia", { features });
+  await evaluate(helpers);
+
+  await drag(mouse, [[14.5, 5.5]]);
+  await remember_picture();
+  await restart_graphics();
+  await until("matches(floor, before)");
+});
