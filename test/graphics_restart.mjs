@@ -2,7 +2,7 @@
 // Crashes Chromium's GPU process under the built page, and expects the picture to come back.
 import assert from "node:assert/strict";
 import {
-  drag, evaluate, mouse, next_frame, press_button, send, send_to_browser, until, with_page,
+  drag, enter, evaluate, mouse, next_frame, press_button, send, send_to_browser, until, with_page,
 } from "./helpers/chromium.mjs";
 
 // With these, canvases live in the GPU process, even on a machine that has no GPU.
@@ -25,6 +25,20 @@ const helpers = `
 
   window.matches = (picture, expected) =>
     pixels_of(picture).every((value, i) => Math.abs(value - expected[i]) <= 2);
+
+  // This finds every canvas that's copied into the picture.
+  window.canvases = new Set([floor]);
+  const { drawImage } = CanvasRenderingContext2D.prototype;
+  CanvasRenderingContext2D.prototype.drawImage = function (source, ...place) {
+    canvases.add(source);
+    drawImage.call(this, source, ...place);
+  };
+
+  const { createObjectURL } = URL;
+  URL.createObjectURL = file => {
+    createImageBitmap(file).then(picture => { window.saved = picture });
+    return createObjectURL(file);
+  };
 `;
 
 async function remember_picture() {
@@ -40,6 +54,21 @@ async function restart_graphics() {
   await until(`restarts > ${restarts}`);
 }
 
+// A browser may give its canvases back at different times, so this wipes each one by itself too.
+async function expect_the_picture_to_come_back() {
+  await remember_picture();
+  await restart_graphics();
+  await until("matches(floor, before)");
+  for (let number = 0; number < (await evaluate("canvases.size")); number += 1) {
+    await evaluate(`[...canvases][${number}].getContext("2d").reset()`);
+    await evaluate(`[...canvases][${number}].dispatchEvent(new Event("contextrestored"))`);
+    await next_frame();
+    await until("matches(floor, before)");
+  }
+}
+
+const has_finished = `document.querySelector(".verdict") != null`;
+
 await with_page("long-way", flags, async () => {
   // This stills the couple, so that one frame is just like the next.
   const features = [{ name: "prefers-reduced-motion", value: "reduce" }];
@@ -47,7 +76,25 @@ await with_page("long-way", flags, async () => {
   await evaluate(helpers);
 
   await drag(mouse, [[14.5, 5.5]]);
-  await remember_picture();
+  await expect_the_picture_to_come_back();
+
+  await press_button("Dance");
+  await press_button("Skip to the end");
+  await until(has_finished);
+  await expect_the_picture_to_come_back();
+
+  // A dance that's interrupted has to leave the same floor as that one.
+  await press_button("Watch again");
+  await until(`document.querySelector(".tally")?.innerText.includes("muddy")`);
   await restart_graphics();
+  await until(has_finished);
   await until("matches(floor, before)");
+
+  await send_to_browser("Browser.setDownloadBehavior", { behavior: "deny" });
+  await press_button("Save picture");
+  await until("window.saved != null");
+  assert(await evaluate("matches(saved, before)"), "the saved picture isn't the one that's shown");
+
+  await enter("two-tables");
+  await expect_the_picture_to_come_back();
 });
