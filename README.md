@@ -210,6 +210,8 @@ The rules hold for every line, whether it was drawn, bent, twirled or read from 
 - The line on the floor is the open room's. That's tried after every event of every page test.
 - **Sideways phones.** On sixteen screens from 568 by 320 up, the whole picture stays in sight and
   nothing sticks out. On three, swipes beside the picture reach the buttons and draw nothing.
+- **A restart of the browser's graphics.** The same picture comes back by itself, whether that's
+  before, during or after a dance, and Save picture then saves it.
 - The page: what the canvas and the panel show, Undo, interrupted gestures, saving, a phone's
   layout, and that each key has a button, but for the arrows and those that bend. Tests check which
   notes are played, but nobody has listened to them.

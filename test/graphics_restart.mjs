@@ -9,6 +9,8 @@ import {
 const flags = [
   "--enable-gpu", "--ignore-gpu-blocklist", "--enable-gpu-rasterization", "--use-gl=angle",
   "--use-angle=swiftshader", "--enable-unsafe-swiftshader", "--disable-gpu-process-crash-limit",
+  // A scroll bar that came or went would resize the picture, which also brings it back.
+  "--hide-scrollbars",
 ];
 
 // Reading the page's own canvas could move it off the GPU, so this reads a copy.

@@ -70,9 +70,8 @@ fn places_passed(event: PointerEvent) -> List<Point> {
 fn animate(canvas: HTMLCanvasElement) {
   pen = canvas.get_context("2d") else return
   var scenery = Backdrop(), seconds = 0.0
-  backdrop.fit(pen, pixels_across(canvas))
   loop {
-    if canvas.width != pixels_across(canvas) { backdrop.fit(pen, pixels_across(canvas)) }
+    _ = backdrop.fit(pen, pixels_across(canvas))
     scenery.paint(pen, draft.path.plan.tiles, game.tiles)
     if Window.matches_media("(prefers-reduced-motion: reduce)") {
       paint_scene(pen, 0.0)

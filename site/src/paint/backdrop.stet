@@ -11,22 +11,25 @@ pub type Backdrop { pen: Pen, painted: Map<Int, (Tile, Bool)> = Map() }
 
 pub fn Backdrop.new() -> Backdrop {
   canvas = document.create_element("canvas")
-  canvas.width = 0
   Backdrop { pen: canvas.get_context("2d") else panic("this browser can't draw on a canvas") }
 }
 
-// Makes the pen's canvas this many pixels wide, which wipes it, and has the pen measure in tiles.
-pub fn fit(pen: Pen, width: Int) {
+// Makes the pen's canvas this many pixels wide, and has the pen measure in tiles. Returns true if
+// that wasn't so already, in which case the canvas is blank.
+pub fn fit(pen: Pen, width: Int) -> Bool {
+  // When the browser's graphics restart, it wipes the canvas and resets the pen's measure.
+  if pen.canvas.width == width and not pen.get_transform().is_identity { return false }
+
   scale = F64(width) / frame.width
   pen.canvas.width = width
   pen.canvas.height = (frame.height * scale).floor()
   pen.scale(scale, scale)
   pen.translate(frame.border, frame.wall_height)
+  true
 }
 
 pub fn Backdrop.paint(edit self, target: Pen, before: [Tile], now: [Tile]) {
-  if @pen.canvas.width != target.canvas.width {
-    fit(@pen, target.canvas.width)
+  if fit(@pen, target.canvas.width) {
     hall.paint(@pen)
     @painted.clear()
   }
