@@ -1,0 +1,62 @@
+#!/usr/bin/env node
+// Counts the stars and reads the music's meter from screenshots, as a player would.
+import assert from "node:assert/strict";
+import {
+  drag, enter, evaluate, mouse, next_frame, press_button, send, until, with_page,
+} from "./helpers/chromium.mjs";
+
+// How bright each pixel of a screenshot is, as contrast is reckoned.
+async function screenshot() {
+  await next_frame();
+  const { data } = await send("Page.captureScreenshot");
+  await evaluate(`window.shot = null;
+    createImageBitmap(new Blob([Uint8Array.fromBase64("${data}")])).then(picture => {
+      const pen = new OffscreenCanvas(picture.width, picture.height).getContext("2d");
+      pen.drawImage(picture, 0, 0);
+      window.shot = pen;
+    })`);
+
+  await until("shot != null");
+  return async (x, y) => {
+    const color = await evaluate(`[...shot.getImageData(${x}, ${y}, 1, 1).data]`);
+    const [red, green, blue] = color.map(value => (value / 255) ** 2.2);
+    return 0.2126 * red + 0.7152 * green + 0.0722 * blue + 0.05;
+  };
+}
+
+const stands_out = (one, other) => Math.max(one / other, other / one) >= 3;
+
+const boxes_of = selector =>
+  evaluate(`[...document.querySelectorAll("${selector}")].map(it => it.getBoundingClientRect().toJSON())`);
+
+// A star looks won if its middle stands out from what's behind it.
+async function stars_shown(where) {
+  const brightness = await screenshot();
+  const counts = [];
+  for (const [i, box] of (await boxes_of(`${where} .stars > span`)).entries()) {
+    const middle = await brightness(box.x + box.width / 2, box.y + box.height * 0.55);
+    if (i % 3 == 0) counts.push(0);
+    if (stands_out(middle, await brightness(box.x + 1, box.y + 1))) counts[counts.length - 1] += 1;
+  }
+
+  return counts;
+}
+
+async function dance() {
+  await press_button("Dance");
+  await press_button("Skip to the end");
+  await until(`document.querySelector(".verdict") != null`);
+}
+
+await with_page("long-way", [], async () => {
+  const features = Object.entries({
+    "forced-colors": "active",
+    "prefers-color-scheme": "dark",
+    "prefers-reduced-motion": "reduce",
+  }).map(([name, value]) => ({ name, value }));
+
+  await send("Emulation.setEmulatedMedia", { features });
+  await drag(mouse, [[14.5, 5.5]]);
+  await dance();
+  assert.deepEqual(await stars_shown(".verdict"), [0]);
+});
