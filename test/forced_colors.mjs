@@ -2,7 +2,7 @@
 // Counts the stars and reads the music's meter from screenshots, as a player would.
 import assert from "node:assert/strict";
 import {
-  drag, enter, evaluate, mouse, next_frame, press_button, send, until, with_page,
+  drag, enter, evaluate, mouse, next_frame, press_button, resize, send, until, with_page,
 } from "./helpers/chromium.mjs";
 
 // How bright each pixel of a screenshot is, as contrast is reckoned.
@@ -42,21 +42,61 @@ async function stars_shown(where) {
   return counts;
 }
 
+// The share of the meter that stands out from the page, going by ten places along each bar.
+async function meter_shown() {
+  const brightness = await screenshot();
+  const bars = await boxes_of(".bars > div");
+  let full = 0;
+  for (const bar of bars) {
+    for (let tenth = 0.5; tenth < 10; tenth += 1) {
+      const place = await brightness(bar.x + (bar.width * tenth) / 10, bar.y + bar.height / 2);
+      if (stands_out(place, await brightness(1, 1))) full += 1;
+    }
+  }
+
+  return full / (10 * bars.length);
+}
+
 async function dance() {
   await press_button("Dance");
   await press_button("Skip to the end");
   await until(`document.querySelector(".verdict") != null`);
 }
 
-await with_page("long-way", [], async () => {
+async function play_in(forced_colors, scheme) {
   const features = Object.entries({
-    "forced-colors": "active",
-    "prefers-color-scheme": "dark",
+    "forced-colors": forced_colors,
+    "prefers-color-scheme": scheme,
     "prefers-reduced-motion": "reduce",
   }).map(([name, value]) => ({ name, value }));
 
   await send("Emulation.setEmulatedMedia", { features });
+  await resize(1000, 800);
+  assert.equal(await meter_shown(), 1);
   await drag(mouse, [[14.5, 5.5]]);
+  assert.equal(await meter_shown(), 0.5);
   await dance();
   assert.deepEqual(await stars_shown(".verdict"), [0]);
-});
+  assert.deepEqual(await stars_shown("nav"), [0, 0, 0, 0, 0, 0, 0, 0]);
+
+  for (const [x, stars, score] of [[9.5, 1, "200"], [12.5, 2, "280"], [14.5, 3, "440"]]) {
+    await enter("first-steps");
+    await press_button("Clear");
+    await drag(mouse, [[x, 5.5]]);
+    await dance();
+    assert.equal(await evaluate(`document.querySelector(".total b").innerText`), score);
+    assert.deepEqual(await stars_shown(".verdict"), [stars]);
+    for (const room of ["first-steps", "long-way"]) {
+      await enter(room);
+      assert.deepEqual(await stars_shown("nav"), [stars, 0, 0, 0, 0, 0, 0, 0]);
+    }
+  }
+
+  await press_button("How to play");
+  await until(`document.querySelector("dialog")?.getAnimations().length == 0`);
+  assert.deepEqual(await stars_shown("dialog"), [1, 2, 3]);
+}
+
+for (const theme of [["none", "dark"], ["active", "dark"], ["active", "light"]]) {
+  await with_page("long-way", [], () => play_in(...theme));
+}
