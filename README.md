@@ -212,6 +212,8 @@ The rules hold for every line, whether it was drawn, bent, twirled or read from 
   nothing sticks out. On three, swipes beside the picture reach the buttons and draw nothing.
 - **A restart of the browser's graphics.** The same picture comes back by itself, whether that's
   before, during or after a dance, and Save picture then saves it.
+- **Stars and the music's meter** are read from screenshots, in the game's own colors and with forced
+  colors, dark and light. There, a star that isn't won is hollow.
 - The page: what the canvas and the panel show, Undo, interrupted gestures, saving, a phone's
   layout, and that each key has a button, but for the arrows and those that bend. Tests check which
   notes are played, but nobody has listened to them.

@@ -48,6 +48,12 @@ h2 {
   background: var(--foreground);
 }
 
+/* A contrast theme would take both backgrounds away. */
+@media (forced-colors: active) {
+  .bars > div { border: 1px solid CanvasText; background: Canvas; forced-color-adjust: none }
+  .bars > div > div { background: CanvasText }
+}
+
 /* On a small screen the buttons come before the figures, so they're on the screen with the floor. */
 @media (max-width: 700px), (max-height: 500px) {
   .panel { gap: 10px; padding-inline: 6px }

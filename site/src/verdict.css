@@ -49,3 +49,10 @@ li b { margin-left: auto; font-weight: 400 }
 }
 
 .total b { color: var(--primary); font-size: 1.7rem }
+
+/* In a contrast theme, every star has the text's color, and those that aren't won are hollow. */
+@media (forced-colors: active) {
+  .stars, .stars .won { color: inherit }
+  .stars span:not(.won) { visibility: hidden }
+  .stars span:not(.won)::before { content: "☆"; position: absolute; visibility: visible }
+}
