@@ -28,8 +28,8 @@ and three if they all shine. With three stars, each beat of music to spare adds 
 that had no dust can be swept and shined too, which adds to the pattern but not to the score.
 
 The browser keeps your stars, your best scores and your latest line in each room. If two tabs draw
-in one room, the later line is the one that's there next time. Copy a finished dance as a link to
-show a friend.
+in one room, the later line is the one that's there when the page is next opened. Copy a finished
+dance as a link to show a friend.
 
 ## Twirling
 
@@ -93,7 +93,14 @@ A friend's dance can't be bent.
   it to rub it out.
 - **Undo ends on leaving a room,** or on a reload, so a line that's cleared is gone after that. Only
   the latest line is kept, which may not be the best score's.
+- **Undo keeps 200 steps,** and each repeat of a held key is one.
 - **A link is only for watching,** even the player's own.
+- **A link that's cut short may play as a shorter dance,** with no warning.
+- **An open tab keeps its own line** in each room where it has drawn, whatever other tabs draw there.
+- **The tab that last changed a room's line is the one whose line is saved,** even if that change
+  was a bend that was put back.
+- **A drag lasts until the browser reports its end.** If a mouse's release is lost, it draws on.
+- **A pinch on the floor draws,** and doesn't zoom.
 
 ## What speed does to a line
 

@@ -1,5 +1,8 @@
 # Reviews
 
+The five bugs below have been fixed. The owner settled the six questions as the game stands, and
+README.md gives each under Limits.
+
 ## 2027-01-08, of 9de8c1d
 
 Two bugs, neither in a proved rule. All of this was seen on the built page in Chromium, with its
