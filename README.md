@@ -86,7 +86,8 @@ A friend's dance can't be bent.
   Undo can't bring back what was drawn and rubbed out in one stroke.
 - **A drag that stops on a twirl leaves it there,** unless it has been round the loop to within a
   quarter of a tile. So a drag across the loop has to go 1.3 tiles before it draws. And if the line
-  before a twirl is too short to lead off it, as at the very start, go round the loop or use Rub out.
+  before a twirl is too short to lead off it, as at the very start, go round the loop or use
+  Rub out.
 - **Where a loop lies along the line that led to it,** as it may by a corner or a wall, a drag
   across the loop is also a drag back, and rubs it out. Click to draw that way.
 - **A twirl that's been bent or partly rubbed out is just a loop,** so a drag has to go back round
@@ -96,7 +97,7 @@ A friend's dance can't be bent.
 - **Undo keeps 200 steps,** and each repeat of a held key is one.
 - **A link is only for watching,** even the player's own.
 - **A link that's cut short may play as a shorter dance,** with no warning.
-- **An open tab keeps its own line** in each room where it has drawn, whatever other tabs draw there.
+- **An open tab keeps its own line** in each room where it has drawn, whatever other tabs draw.
 - **The tab that last changed a room's line is the one whose line is saved,** even if that change
   was a bend that was put back.
 - **A drag lasts until the browser reports its end.** If a mouse's release is lost, it draws on.
@@ -209,8 +210,8 @@ The rules hold for every line, whether it was drawn, bent, twirled or read from 
 - **Twirling.** The forecast that the page shows for a line with twirls is what its dance gives, for
   the player and for a friend. Random lines with twirls and sharp corners are rubbed out by dragging
   back, round their loops or past them. A drag leaves a twirl whole or rubs it out whole, alike at
-  any speed, and one that sets off clear of the line draws on.
-  Random lines with twirls pass the same bending test as those without.
+  any speed, and one that sets off clear of the line draws on. Random lines with twirls pass the
+  same bending test as those without.
 - Tracing each room's hint exactly wins three stars, at four speeds.
 - The next visit finds each room's line, whatever was last done to it, and with several tabs open.
 - Links are spelled as they always have been, so old ones still open.
@@ -219,8 +220,8 @@ The rules hold for every line, whether it was drawn, bent, twirled or read from 
   nothing sticks out. On three, swipes beside the picture reach the buttons and draw nothing.
 - **A restart of the browser's graphics.** The same picture comes back by itself, whether that's
   before, during or after a dance, and Save picture then saves it.
-- **Stars and the music's meter** are read from screenshots, in the game's own colors and with forced
-  colors, dark and light. There, a star that isn't won is hollow.
+- **Stars and the music's meter** are read from screenshots, in the game's own colors and with
+  forced colors, dark and light. There, a star that isn't won is hollow.
 - The page: what the canvas and the panel show, Undo, interrupted gestures, saving, a phone's
   layout, and that each key has a button, but for the arrows and those that bend. Tests check which
   notes are played, but nobody has listened to them.

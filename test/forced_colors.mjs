@@ -26,8 +26,8 @@ async function screenshot() {
 
 const stands_out = (one, other) => Math.max(one / other, other / one) >= 3;
 
-const boxes_of = selector =>
-  evaluate(`[...document.querySelectorAll("${selector}")].map(it => it.getBoundingClientRect().toJSON())`);
+const boxes_of = selector => evaluate(`[...document.querySelectorAll("${selector}")]
+  .map(element => element.getBoundingClientRect().toJSON())`);
 
 // A star looks won if its middle stands out from what's behind it.
 async function stars_shown(where) {

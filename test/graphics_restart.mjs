@@ -87,7 +87,7 @@ await with_page("long-way", flags, async () => {
 
   // A dance that's interrupted has to leave the same floor as that one.
   await press_button("Watch again");
-  await until(`document.querySelector(".tally")?.innerText.includes("muddy")`);
+  await until(`/[1-3] muddy/.test(document.querySelector(".tally")?.textContent)`);
   await restart_graphics();
   await until(has_finished);
   await until("matches(floor, before)");

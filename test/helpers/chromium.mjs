@@ -97,14 +97,15 @@ export function finger(step, pixel) {
 }
 
 // An expression for the button that has this label.
-export const button = label =>
+const button = label =>
   `[...document.querySelectorAll("button")].find(button => button.innerText == "${label}")`;
 
 export const press_button = label => evaluate(`${button(label)}.click()`);
-export const box_of = element => evaluate(`${element}.getBoundingClientRect().toJSON()`);
+const box_of = element => evaluate(`${element}.getBoundingClientRect().toJSON()`);
 
-export function resize(width, height, mobile = false) {
-  return send("Emulation.setDeviceMetricsOverride", { width, height, deviceScaleFactor: 1, mobile });
+export function resize(width, height) {
+  const window = { width, height, deviceScaleFactor: 1, mobile: false };
+  return send("Emulation.setDeviceMetricsOverride", window);
 }
 
 export async function enter(room) {
