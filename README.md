@@ -102,6 +102,9 @@ A friend's dance can't be bent.
   was a bend that was put back.
 - **A drag lasts until the browser reports its end.** If a mouse's release is lost, it draws on.
 - **A pinch on the floor draws,** and doesn't zoom.
+- **Save picture saves a blank picture** after the browser's graphics restart, until the browser has
+  given the canvas back.
+- **A desktop window as small as a sideways phone gets that phone's layout.**
 
 ## What speed does to a line
 
