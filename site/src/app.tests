@@ -1,4 +1,4 @@
-import test_tabs { css, role }
+import test_tabs { BoundingBox, BrowserTab, css, role }
 import ./player { dance_through, draw, music, open_game, pull }
 import ./rules/rooms
 
@@ -85,6 +85,41 @@ test "on an upright phone, Twirl is in sight with the floor, the tally and Dance
       expect box.y >= 0.0 and box.y + box.height <= 760.0 and box.height > 0.0
     }
   }
+}
+
+type Side = above | beside | below
+
+fn side_of(box: BoundingBox, other: BoundingBox) -> Side {
+  if box.x >= other.x + other.width { return :beside }
+  expect not box.overlaps(other)
+  if box.y < other.y { :above } else { :below }
+}
+
+fn rows_of(tab: BrowserTab, selector: Str) -> Int {
+  Set.of(tab.bounding_boxes(css(selector)).map(box => box.y.to_fixed(0))).size
+}
+
+// Where the panel is from the picture, and the tally from Dance. Then how many rows the tally has,
+// and how many rows of buttons are under Dance.
+fn layout_at(tab: BrowserTab, width: Int, height: Int) -> (Side, Side, Int, Int) {
+  tab.resize(width, height)
+  (
+    side_of(tab.bounding_box(css(".panel")), tab.bounding_box(player.canvas())),
+    side_of(tab.bounding_box(css(".tally")), tab.bounding_box("Dance")),
+    rows_of(tab, ".tally li"),
+    rows_of(tab, ".controls button:not(.main)"),
+  )
+}
+
+test "one pixel of width or height takes the page from one layout to the next" {
+  set_time_limit(120s)
+  tab = open_game("/#long-way")
+  expect layout_at(tab, 700, 900) == (:below, :above, 1, 2)
+  expect layout_at(tab, 701, 900) == (:below, :above, 2, 3)
+  expect layout_at(tab, 900, 500) == (:beside, :below, 2, 3)
+  expect layout_at(tab, 900, 501) == (:beside, :above, 2, 3)
+  expect layout_at(tab, 640, 541) == (:below, :below, 2, 3)
+  expect layout_at(tab, 641, 541) == (:beside, :below, 2, 3)
 }
 
 test "pressing things at random breaks nothing" {

@@ -138,6 +138,32 @@ test "a dance that starts in the middle of a bend keeps it, and ends the pull" {
   expect line_of(tab) == straight
 }
 
+test "the hint and the sound don't end a pointer's bend, so Escape still puts it back" {
+  tab = open_straight_line()
+  pull(tab, [(5.7, 5.5), (5.7, 6.5)])
+  for key in ["h", "m"] { tab.press(key) }
+  expect tab.attribute("Hint", "aria-pressed") == "true" and tab.is_visible("Sound is off")
+  move_to(tab, 5.7, 8.05)
+  expect line_of(tab).steps() == 144 and tab.is_visible("The line is 1.5 beats longer")
+  tab.press("escape")
+  expect line_of(tab) == straight
+}
+
+test "an arrow keeps a pointer's bend as its own step, ends the pull, and draws from the tip" {
+  tab = open_straight_line()
+  pull(tab, [(5.7, 5.5), (5.7, 8.05)])
+  tab.press("down")
+  drawn = line_of(tab)
+  expect drawn.steps() == 148 and drawn.tip() == Point { x: 14_500, y: 5900 }
+  move_to(tab, 5.7, 3.0)
+  tab.pointer_up()
+  expect line_of(tab) == drawn
+  for steps in [144, 120] {
+    tab.click("Undo")
+    expect line_of(tab).steps() == steps
+  }
+}
+
 fn press_keys(tab: BrowserTab, key: Str, times: Int) {
   for _ in 0..times { tab.press(key) }
 }
@@ -176,6 +202,23 @@ test "the hold stops at the first dot, and lets go after the last" {
   expect line_of(tab).tip() == Point { x: 14_500, y: 5900 }
   tab.click("Undo")
   expect line_of(tab) == straight and is_one_undo_from_empty(tab)
+}
+
+test "the keys can't hold a dot that's the tip, but can hold one that's a step before it" {
+  tab = open_game("/#long-way")
+  draw(tab, [(4.1, 5.5)])
+  tab.press("[")
+  expect line_of(tab).steps() == 16 and not tab.is_visible("The line is the same length")
+  tab.press("down")
+  expect line_of(tab).steps() == 20 and line_of(tab).tip() == Point { x: 4100, y: 5900 }
+
+  tab.click("Clear")
+  draw(tab, [(4.2, 5.5)])
+  tab.press("[")
+  held = line_of(tab)
+  expect held.steps() == 17 and tab.is_visible("The line is the same length")
+  tab.press("down")
+  expect line_of(tab) != held and line_of(tab).tip() == Point { x: 4200, y: 5500 }
 }
 
 test "the brackets work on a keyboard that needs Option or AltGr to type them" {

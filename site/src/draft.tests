@@ -1,7 +1,7 @@
 import test_tabs { css, wait }
 import ./player {
-  canvas, color_at, dance_through, draw, enter, move_to, music, open_game, partner_shown, pixel,
-  row_shown, tally,
+  canvas, color_at, dance_through, draw, enter, line_of, move_to, music, open_game, partner_shown,
+  pixel, row_shown, tally,
 }
 
 with test_tabs
@@ -91,6 +91,19 @@ test "Undo in the middle of a drag takes it back, and ends it" {
   move_to(tab, 12.0, 5.5)
   tab.pointer_up()
   expect music(tab) == "4 bars of music left" and tab.is_disabled("Undo")
+}
+
+test "Escape in the middle of a drag changes nothing, and the drag goes on" {
+  tab = open_game("/#long-way")
+  player.pull(tab, [(2.5, 5.5), (5.85, 5.5)])
+  drawn = line_of(tab)
+  tab.press("escape")
+  expect drawn.steps() == 30 and line_of(tab) == drawn
+  move_to(tab, 9.85, 5.5)
+  tab.pointer_up()
+  expect line_of(tab).steps() == 70
+  tab.click("Undo")
+  expect music(tab) == "5 bars of music left" and tab.is_disabled("Undo")
 }
 
 test "a dance that starts in the middle of a drag ends the drag" {

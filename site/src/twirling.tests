@@ -135,6 +135,21 @@ test "a drag that's under way is kept first, as its own step, and ends there" {
   expect music(tab) == "5 bars of music left" and tab.is_disabled("Undo")
 }
 
+test "a press that could still be a click neither clicks nor bends, once a twirl has ended it" {
+  tab = open_game("/#long-way")
+  draw(tab, [(14.5, 5.5)])
+  pull(tab, [(8.5, 5.5), (8.5, 5.65)])
+  tab.press("t")
+  tab.pointer_up()
+  line = line_of(tab)
+  expect line.steps() == 144 and line.points[..=120] == straight.points
+  expect line.tip() == straight.tip()
+  tab.click("Undo")
+  expect line_of(tab) == straight
+  tab.click("Undo")
+  expect music(tab) == "5 bars of music left" and tab.is_disabled("Undo")
+}
+
 test "a twirl is rubbed out a little at a time by the button, or whole by a drag back past it" {
   tab = open_approach()
   tab.press("t")
@@ -147,6 +162,20 @@ test "a twirl is rubbed out a little at a time by the button, or whole by a drag
   expect line_of(tab).steps() == 90 and line_of(tab).points[..=54] == twirled.points
   draw(tab, [(9.1, 5.5), (4.5, 5.5)])
   expect line_of(tab).points == approach.points[..=20]
+}
+
+test "a twirl that's partly rubbed out is just a loop, which a drag has to go back round" {
+  set_time_limit(120s)
+  tab = open_approach()
+  for key in ["t", "backspace"] { tab.press(key) }
+  looped = line_of(tab)
+  expect looped.steps() == 50
+  draw(tab, [shapes.in_tiles(looped.tip()), (2.5, 5.5)])
+  expect line_of(tab).steps() == 73 and line_of(tab).points[..=49] == looped.points[..=49]
+
+  tab.click("Undo")
+  draw(tab, looped.points.reversed().map(shapes.in_tiles))
+  expect music(tab) == "5 bars of music left" and tab.is_disabled("Clear")
 }
 
 fn draw_by_finger(tab: BrowserTab, places: [(F64, F64)]) {
