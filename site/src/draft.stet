@@ -21,29 +21,47 @@ const pull_per_press = grid.tile_size / 10
 // A press on the line is a click until it has moved this far.
 const click_range = grid.tile_size / 5
 
-// A drag that's under way. `before` is the line that Undo will bring back.
-data Stroke { pointer_id: Int, drag: Drag, before: Line }
+// What the player is in the middle of. A pointer that takes hold of the line begins as a `click`,
+// which bends it but may yet be put back, and becomes a `pointer_bend` once it has left its range.
+type Gesture =
+  | idle
+  | stroke(Press, Stroke)
+  | click(Press, Grip)
+  | pointer_bend(Press, Grip)
+  | key_bend(Grip)
 
-// A bend that's under way. The held point is at `step` of the line `before`, and at `step_now` of
-// the line on the floor. If there's no `press`, it's held by the keys.
+// Which pointer went down, and where.
+data Press { pointer_id: Int, place: Point }
+
+// A drag that draws or rubs out. `before` is the line that Undo will bring back.
+data Stroke { drag: Drag, before: Line }
+
+// The held point is at `step` of the line `before`, and at `step_now` of the line on the floor.
 pub data Grip {
   before: Line,
   step: Size,
   step_now: Size,
-  press: Press? = none,
   pull: Point = Point { x: 0, y: 0 },
   stopped_by: Obstacle? = none,
 }
 
-pub data Press { pointer_id: Int, place: Point, is_click: Bool = true }
-
 pub var path = sketchbook.line_in(rooms.all[0])
-pub var grip: Grip? = none
-var stroke: Stroke? = none
+var gesture = Gesture.idle
 var history = undo.History<Line>.new(max_steps: 200)
 
-pub live is_held = @stroke is not none or @grip is not none
-live dot_held = if @grip?.press is none { @grip } else { none }
+pub live is_idle = @gesture is :idle
+pub live is_held_by_pointer = @gesture is :click(_, _) | :pointer_bend(_, _)
+pub live is_held_by_keys = @gesture is :key_bend(_)
+
+pub live grip: Grip? = match @gesture {
+  :click(_, held) | :pointer_bend(_, held) | :key_bend(held) => held
+  :idle | :stroke(_, _) => none
+}
+
+live pointer_down: Int? = match @gesture {
+  :stroke(pressed, _) | :click(pressed, _) | :pointer_bend(pressed, _) => pressed.pointer_id
+  :idle | :key_bend(_) => none
+}
 
 // Undo and Redo begin by keeping a bend that's under way, which makes it the latest step.
 live is_bent = @grip is some(held) and held.before != @path
@@ -64,104 +82,114 @@ task hum {
 }
 
 pub fn begin(line: Line) {
-  @stroke = none
-  @grip = none
+  @gesture = :idle
   @history.clear()
   @path = line
 }
 
-// A second finger is ignored until the first has lifted.
-pub fn press(pointer_id: Int, pointer: Point) {
-  interrupt(pointer_id)
-  let_go_of_dot()
-  if @is_held { return }
-  if hold.under(@path, pointer) is some(step) {
-    @grip = Grip {
-      before: @path,
-      step,
-      step_now: step,
-      press: Press { pointer_id, place: pointer },
-    }
+// Ends any gesture, and keeps what it did as one step of Undo. The wobble of a click is no bend.
+pub fn end_gesture() {
+  match @gesture {
+    :idle => return
+    :stroke(_, stroke) => record_change_from(stroke.before)
+    :click(_, held) => @path = held.before
+    :pointer_bend(_, held) | :key_bend(held) => record_change_from(held.before)
+  }
+
+  @gesture = :idle
+}
+
+fn record_change_from(before: Line) {
+  if before != @path { @history.record(before) }
+}
+
+// Ends a bend by putting the old line back. A stroke goes on.
+pub fn put_bend_back() {
+  held = @grip else return
+  @path = held.before
+  @gesture = :idle
+}
+
+// A press takes over from the keys, or from its own pointer if that one's release was lost. A
+// second finger is ignored until the first has lifted.
+pub fn press(pointer_id: Int, place: Point) {
+  if @pointer_down is some(other) and other != pointer_id { return }
+  end_gesture()
+  pressed = Press { pointer_id, place }
+  if hold.under(@path, place) is some(step) {
+    @gesture = :click(pressed, grip_at(step))
   } else {
-    @stroke = Stroke { pointer_id, drag: Drag(pointer), before: @path }
-    steering.press(edit @path, pointer)
+    @gesture = :stroke(pressed, Stroke { drag: Drag(place), before: @path })
+    steering.press(edit @path, place)
   }
 }
 
 // A stroke follows each of the places that the pointer has passed, and a bend only the last.
-pub fn drag(pointer_id: Int, places: [Point]) {
-  if edit @stroke is some(held) and held.pointer_id == pointer_id {
-    for pointer in places { held.drag.move_to(edit @path, pointer) }
+pub fn move(pointer_id: Int, places: [Point]) {
+  if @pointer_down != pointer_id { return }
+  if @gesture is :click(pressed, held) and places.any(place => not pressed.is_click_at(place)) {
+    @gesture = :pointer_bend(pressed, held)
   }
 
-  edit gripped = @grip else return
-  edit pressed = gripped.press else return
-  if pressed.pointer_id != pointer_id { return }
-  (from, to) = (pressed.place, places[places.size - 1])
-  if places.any(place => place.distance_squared(from) >= click_range * click_range) {
-    pressed.is_click = false
+  match edit @gesture {
+    :stroke(_, stroke) => for place in places { stroke.drag.move_to(edit @path, place) }
+    :click(pressed, held) | :pointer_bend(pressed, held) =>
+      @path = held.pull_by(pressed.offset_to(places[places.size - 1]))
+    :idle | :key_bend(_) => {}
   }
-
-  pull(Point { x: to.x - from.x, y: to.y - from.y })
 }
 
-fn pull(by: Point) {
-  edit held = @grip else return
-  bent = bend.pull(held.before, held.step, by)
-  held.pull = by
-  held.step_now = bent.held
-  held.stopped_by = bent.stopped_by
-  @path = bent.line
-}
-
-pub fn lift(pointer_id: Int) {
-  if @grip?.press is some(pressed) and pressed.pointer_id == pointer_id and pressed.is_click {
+// A touch that the browser has interrupted ends as if it had lifted, but is never a click.
+pub fn release(pointer_id: Int, is_interrupted: Bool = false) {
+  if @pointer_down != pointer_id { return }
+  if @gesture is :click(pressed, _) and not is_interrupted {
     change(line => steering.press(edit line, pressed.place))
+  } else {
+    end_gesture()
   }
-
-  interrupt(pointer_id)
 }
 
-// Ends what this pointer is doing, and doesn't count that as a click.
-pub fn interrupt(pointer_id: Int) {
-  if @stroke?.pointer_id == pointer_id or @grip?.press?.pointer_id == pointer_id { let_go() }
+fn Press.is_click_at(self, place: Point) -> Bool {
+  place.distance_squared(@place) < click_range * click_range
 }
 
-pub fn let_go() {
-  // The wobble of a click is no bend.
-  if @grip?.press?.is_click == true { cancel_bend() }
-  before = @stroke.take()?.before else @grip.take()?.before else return
-  if before != @path { @history.record(before) }
+fn Press.offset_to(self, place: Point) -> Point {
+  Point { x: place.x - @place.x, y: place.y - @place.y }
 }
 
-pub fn cancel_bend() {
-  if @grip.take() is some(held) { @path = held.before }
+fn grip_at(step: Size) -> Grip { Grip { before: @path, step, step_now: step } }
+
+// Returns the old line with this pull, which takes the place of any earlier one.
+fn Grip.pull_by(edit self, pull: Point) -> Line {
+  bent = bend.pull(@before, @step, pull)
+  @pull = pull
+  @step_now = bent.held
+  @stopped_by = bent.stopped_by
+  bent.line
 }
+
+// The keys' hold moves on from here, which is the tip until they have one.
+live keys_step = if @gesture is :key_bend(held) { held.step_now } else { @path.steps() }
 
 pub fn hold_previous_dot() {
-  if @dot_held is none { let_go() }
-  if hold.dot_before(@dot_held?.step_now else @path.steps()) is some(dot) { hold_dot(dot) }
+  if @pointer_down is not none { end_gesture() }
+  if hold.dot_before(@keys_step) is some(dot) { hold_dot(dot) }
 }
 
 pub fn hold_next_dot() {
-  next = hold.dot_after(@path, @dot_held?.step_now else @path.steps())
-  if next is some(dot) { hold_dot(dot) } else { let_go() }
+  if hold.dot_after(@path, @keys_step) is some(dot) { hold_dot(dot) } else { end_gesture() }
 }
 
 fn hold_dot(step: Size) {
-  let_go()
-  @grip = Grip { before: @path, step, step_now: step }
-}
-
-// This leaves a pointer to go on with what it's doing.
-pub fn let_go_of_dot() {
-  if @dot_held is not none { let_go() }
+  end_gesture()
+  @gesture = :key_bend(grip_at(step))
 }
 
 // Pulls the dot that's held, or else draws, a little way in this direction.
 pub fn nudge(across: Int, down: Int) {
-  if @dot_held is some(held) {
-    pull(Point { x: held.pull.x + across * pull_per_press, y: held.pull.y + down * pull_per_press })
+  if edit @gesture is :key_bend(held) {
+    (x, y) = (held.pull.x + across * pull_per_press, held.pull.y + down * pull_per_press)
+    @path = held.pull_by(Point { x, y })
     return
   }
 
@@ -177,16 +205,16 @@ pub fn rub_out() { change(line => line.rub_out(steps_per_press)) }
 pub fn clear() { change(line => line.rub_out(line.steps())) }
 
 fn change(make_change: fn(edit Line)) {
-  let_go()
+  end_gesture()
   @history.change(edit @path, make_change)
 }
 
 pub fn undo_change() {
-  let_go()
+  end_gesture()
   @history.undo(edit @path)
 }
 
 pub fn redo_change() {
-  let_go()
+  end_gesture()
   @history.redo(edit @path)
 }

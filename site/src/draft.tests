@@ -1,7 +1,7 @@
 import test_tabs { css, wait }
 import ./player {
   canvas, color_at, dance_through, draw, enter, line_of, move_to, music, open_game, partner_shown,
-  pixel, row_shown, tally,
+  pixel, pull, row_shown, tally,
 }
 
 with test_tabs
@@ -95,7 +95,7 @@ test "Undo in the middle of a drag takes it back, and ends it" {
 
 test "Escape in the middle of a drag changes nothing, and the drag goes on" {
   tab = open_game("/#long-way")
-  player.pull(tab, [(2.5, 5.5), (5.85, 5.5)])
+  pull(tab, [(2.5, 5.5), (5.85, 5.5)])
   drawn = line_of(tab)
   tab.press("escape")
   expect drawn.steps() == 30 and line_of(tab) == drawn

@@ -9,7 +9,7 @@ pub view Extras() {
   var shows_help = false
 
   fn open_help() {
-    draft.let_go_of_dot()
+    if draft.is_held_by_keys { draft.end_gesture() }
     @shows_help = true
   }
 

@@ -68,18 +68,18 @@ pub fn watch_guest(line: Line) {
 }
 
 pub fn toggle_hint() {
-  draft.let_go_of_dot()
+  if draft.is_held_by_keys { draft.end_gesture() }
   @shows_hint = not @shows_hint and @room.has_stars()
 }
 
 pub fn toggle_sound() {
-  draft.let_go_of_dot()
+  if draft.is_held_by_keys { draft.end_gesture() }
   sound.toggle()
 }
 
 pub fn dance() {
   if draft.path.steps() == 0 { return }
-  draft.let_go()
+  draft.end_gesture()
   @danced = 0.0
   @next_beat = 0
   @phase = :dancing

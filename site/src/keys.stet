@@ -7,7 +7,7 @@ pub type Action =
   | step(across: Int, down: Int)
   | previous_dot
   | next_dot
-  | cancel_bend
+  | put_bend_back
   | twirl
   | rub_out
   | undo
@@ -24,7 +24,7 @@ const drawing_commands: List<Command<Action>> = [
   Command { id: :step(0, 1), label: "Draw or pull down", keys: "down" },
   Command { id: :previous_dot, label: "Hold the previous dot", keys: "[" },
   Command { id: :next_dot, label: "Hold the next dot", keys: "]" },
-  Command { id: :cancel_bend, label: "Put a bend back", keys: "escape" },
+  Command { id: :put_bend_back, label: "Put a bend back", keys: "escape" },
   Command { id: :twirl, label: "Twirl to change places", keys: "t" },
   Command { id: :rub_out, label: "Rub out a little", keys: "backspace" },
   Command { id: :clear, label: "Clear the line", keys: "c" },
@@ -59,7 +59,7 @@ pub fn press(event: KeyEvent) {
     :step(across, down) => draft.nudge(across, down)
     :previous_dot => draft.hold_previous_dot()
     :next_dot => draft.hold_next_dot()
-    :cancel_bend => draft.cancel_bend()
+    :put_bend_back => draft.put_bend_back()
     :twirl => if not event.repeat { draft.add_twirl() }
     :rub_out => draft.rub_out()
     :undo => draft.undo_change()

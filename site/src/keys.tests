@@ -5,18 +5,18 @@ with test_tabs
 
 // The button that does each key's job. Drawing and bending are done on the floor itself.
 table button_for(action: Action) -> Str? {
-  :step(_, _)   => none
-  :previous_dot => none
-  :next_dot     => none
-  :cancel_bend  => none
-  :twirl        => "Twirl"
-  :rub_out      => "Rub out"
-  :undo         => "Undo"
-  :redo         => "Redo"
-  :clear        => "Clear"
-  :hint         => "Hint"
-  :go_on        => "Dance"
-  :mute         => "Sound is on"
+  :step(_, _)    => none
+  :previous_dot  => none
+  :next_dot      => none
+  :put_bend_back => none
+  :twirl         => "Twirl"
+  :rub_out       => "Rub out"
+  :undo          => "Undo"
+  :redo          => "Redo"
+  :clear         => "Clear"
+  :hint          => "Hint"
+  :go_on         => "Dance"
+  :mute          => "Sound is on"
 }
 
 // Gives each of the buttons something to do.

@@ -21,7 +21,7 @@ const max_pixel_ratio = 2.5
 var mouse: Point? = none
 
 // The step that a press of the mouse would hold.
-live hovered = if @mouse is some(place) and game.phase == :drawing and not draft.is_held {
+live hovered = if @mouse is some(place) and game.phase == :drawing and draft.is_idle {
   hold.under(draft.path, place)
 } else {
   none
@@ -37,17 +37,17 @@ pub view Stage() {
     role="img"
     aria-label="The dance floor"
     class.can-grab={@hovered is not none}
-    class.grabbed={draft.grip?.press is not none}
+    class.grabbed={draft.is_held_by_pointer}
     on.pointerdown={
       if event.button == 0 and game.phase == :drawing { draft.press(event.id, point_of(event)) }
     }
     on.pointermove={
       @mouse = if event.touch { none } else { point_of(event) }
-      draft.drag(event.id, places_passed(event))
+      draft.move(event.id, places_passed(event))
     }
     on.pointerleave={@mouse = none}
-    on.pointerup={draft.lift(event.id)}
-    on.pointercancel={draft.interrupt(event.id)}
+    on.pointerup={draft.release(event.id)}
+    on.pointercancel={draft.release(event.id, is_interrupted: true)}
     on.contextmenu={if game.phase == :drawing { event.prevent_default() }}
     on.mount={await animate(element)}
   ></canvas>
