@@ -1,5 +1,6 @@
 // The buttons, which change as a dance is drawn, danced and judged.
 import icons { Icon }
+import ./actions
 import ./draft
 import ./game
 import ./keepsakes
@@ -13,7 +14,7 @@ pub view Controls() {
     <button
       class="primary main"
       disabled={@is_blank}
-      on.click={if event.click_count < 2 { game.go_on() }}
+      on.click={if event.click_count < 2 { actions.perform(:go_on) }}
     >
       match game.phase {
         :drawing => { <Icon name={icons.music}/>"Dance" }
@@ -24,23 +25,23 @@ pub view Controls() {
       }
     </button>
     if game.phase == :drawing {
-      <button disabled={not draft.can_undo} on.click={draft.undo_change()}>
+      <button disabled={not draft.can_undo} on.click={actions.perform(:undo)}>
         <Icon name={icons.undo_2}/>"Undo"
       </button>
-      <button disabled={not draft.can_redo} on.click={draft.redo_change()}>
+      <button disabled={not draft.can_redo} on.click={actions.perform(:redo)}>
         <Icon name={icons.redo_2}/>"Redo"
       </button>
-      <button disabled={not draft.can_twirl} on.click={draft.add_twirl()}>
+      <button disabled={not draft.can_twirl} on.click={actions.perform(:twirl)}>
         <Icon name={icons.refresh_cw}/>"Twirl"
       </button>
-      <button disabled={@is_blank} on.click={draft.rub_out()}>
+      <button disabled={@is_blank} on.click={actions.perform(:rub_out)}>
         <Icon name={icons.eraser}/>"Rub out"
       </button>
-      <button disabled={@is_blank} on.click={draft.clear()}>
+      <button disabled={@is_blank} on.click={actions.perform(:clear)}>
         <Icon name={icons.rotate_ccw}/>"Clear"
       </button>
       if game.room.has_stars() {
-        <button aria-pressed={game.shows_hint} on.click={game.toggle_hint()}>
+        <button aria-pressed={game.shows_hint} on.click={actions.perform(:hint)}>
           <Icon name={icons.lightbulb}/>"Hint"
         </button>
       }

@@ -19,6 +19,7 @@ pub type Phase = drawing | dancing | finished
 pub var room_number = 0
 pub var phase = Phase.drawing
 pub var shows_hint = true
+pub var shows_help = false
 
 // Whether the line came from a link, in which case it's only for watching.
 pub var is_guest_dance = false
@@ -67,15 +68,9 @@ pub fn watch_guest(line: Line) {
   dance()
 }
 
-pub fn toggle_hint() {
-  if draft.is_held_by_keys { draft.end_gesture() }
-  @shows_hint = not @shows_hint and @room.has_stars()
-}
-
-pub fn toggle_sound() {
-  if draft.is_held_by_keys { draft.end_gesture() }
-  sound.toggle()
-}
+pub fn toggle_hint() { @shows_hint = not @shows_hint and @room.has_stars() }
+pub fn open_help() { @shows_help = true }
+pub fn close_help() { @shows_help = false }
 
 pub fn dance() {
   if draft.path.steps() == 0 { return }

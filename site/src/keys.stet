@@ -1,21 +1,7 @@
 // The keyboard, with which the whole game can be played.
 import widgets/shortcuts { Command }
-import ./draft
+import ./actions { Action }
 import ./game
-
-pub type Action =
-  | step(across: Int, down: Int)
-  | previous_dot
-  | next_dot
-  | put_bend_back
-  | twirl
-  | rub_out
-  | undo
-  | redo
-  | clear
-  | hint
-  | go_on
-  | mute
 
 const drawing_commands: List<Command<Action>> = [
   Command { id: :step(-1, 0), label: "Draw or pull left", keys: "left" },
@@ -55,18 +41,8 @@ fn as_typed(event: KeyEvent) -> KeyEvent {
 
 pub fn press(event: KeyEvent) {
   chosen = @listener.press(as_typed(event), @commands) else return
-  match chosen {
-    :step(across, down) => draft.nudge(across, down)
-    :previous_dot => draft.hold_previous_dot()
-    :next_dot => draft.hold_next_dot()
-    :put_bend_back => draft.put_bend_back()
-    :twirl => if not event.repeat { draft.add_twirl() }
-    :rub_out => draft.rub_out()
-    :undo => draft.undo_change()
-    :redo => draft.redo_change()
-    :clear => draft.clear()
-    :hint => game.toggle_hint()
-    :mute => game.toggle_sound()
-    :go_on => if not event.repeat { game.go_on() }
-  }
+
+  // A key that's held repeats its action, but these two come once for each press.
+  if event.repeat and chosen is :twirl | :go_on { return }
+  actions.perform(chosen)
 }

@@ -17,6 +17,7 @@ table button_for(action: Action) -> Str? {
   :hint          => "Hint"
   :go_on         => "Dance"
   :mute          => "Sound is on"
+  :help          => "How to play"
 }
 
 // Gives each of the buttons something to do.
