@@ -5,9 +5,10 @@ import ./couple { stride }
 import ./grid { Point }
 import ./hold { Stretch }
 import ./line { Line }
-import ./pacing { Vector, vector_of }
+import ./pacing
 import ./plan
 import ./ribbon { Ribbon }
+import ./vector { Vector, vector_of, whole }
 
 // How far the held point may be from where it's aimed, so that the stretch is whole steps long.
 const tolerance = 240.0
@@ -22,7 +23,7 @@ const graze = 1.0
 const shifts: List<Vector> = List
   .filled_by(49, i => vec2(F64(i / 7 - 3), F64(i % 7 - 3)) * 60.0)
   .filter(shift => shift.length() < 200.0)
-  .sorted_by(shift => pacing.whole(shift.length()))
+  .sorted_by(shift => whole(shift.length()))
 
 pub type Obstacle = wall | table | music
 
@@ -51,7 +52,7 @@ pub fn pull(line: Line, held: Size, by: Point) -> Bend {
   (stretch, ribbon) = (hold.stretch_around(line, held), Ribbon(line, held))
   direction = vector_of(by) / vector_of(by).length()
   var (distance, stopped_by) =
-    sweep(line, stretch, ribbon, direction, pacing.whole(vector_of(by).length()))
+    sweep(line, stretch, ribbon, direction, whole(vector_of(by).length()))
   while distance > 0 {
     aim = direction * F64(distance)
     for shift in shifts {
@@ -109,7 +110,7 @@ fn obstacle_to(line: Line, stretch: Stretch, curve: [Vector], spare: F64) -> Obs
   if steps - (stretch.to - stretch.from) > line.steps_left() { :music } else { none }
 }
 
-fn steps_in(length: F64) -> Int { pacing.whole(length / F64(stride)) }
+fn steps_in(length: F64) -> Int { whole(length / F64(stride)) }
 
 // The line with steps along the pulled ribbon. It's best if they're just long enough to follow it
 // exactly. Failing that they're nearer to a stride, and the bend is a little fuller or flatter.
@@ -125,7 +126,7 @@ fn paced(line: Line, stretch: Stretch, ribbon: Ribbon, by: Vector) -> Bend? {
         else continue
       bent = line.rerouted(stretch.from, stretch.to, points[1..steps]) else continue
       share = pacing.length_of(curve[..=ribbon.held]) / length
-      return Bend { line: bent, held: stretch.from + pacing.whole(share * F64(steps)) }
+      return Bend { line: bent, held: stretch.from + whole(share * F64(steps)) }
     }
   }
 

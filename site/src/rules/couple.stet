@@ -10,6 +10,7 @@ pub const stride = 100
 pub const steps_per_beat = 16
 pub const beats_per_bar = 3
 pub const steps_per_bar = beats_per_bar * steps_per_beat
+pub const half_bar = steps_per_bar / 2
 
 // How far each partner is from the hands, and how far around itself it cleans.
 pub const arm_length = 1300

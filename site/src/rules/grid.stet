@@ -21,6 +21,10 @@ pub fn Point.distance_squared(self, other: Point) -> Int {
   (@x - other.x) * (@x - other.x) + (@y - other.y) * (@y - other.y)
 }
 
+pub fn Point.is_within(self, other: Point, distance: Int) -> Bool {
+  @distance_squared(other) <= distance * distance
+}
+
 // Tiles are numbered in reading order.
 pub fn center_of(tile: Int) -> Point {
   Point {

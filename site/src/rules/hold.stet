@@ -1,13 +1,11 @@
 // Where a line is taken hold of, and how much of it bends. A hold is named by its step.
-import ./couple { steps_per_beat }
+import ./couple { half_bar, steps_per_beat }
 import ./grid { Point }
 import ./line { Line }
 
 // A press holds the line if it's this near to it, and further than this from its tip.
 const grasp = grid.tile_size / 2
 const tip_margin = grid.tile_size
-
-pub const half_bar = couple.steps_per_bar / 2
 
 // The steps at the two ends of what bends. The ends themselves stay put.
 pub data Stretch { from: Size, to: Size }
@@ -41,7 +39,7 @@ pub fn under(line: Line, place: Point) -> Size? {
     }
   }
 
-  if line.tip().distance_squared(place) <= tip_margin * tip_margin { return none }
+  if line.tip().is_within(place, tip_margin) { return none }
   var nearest: Size = 0
   for step in 1..line.points.size {
     if line.points[step].distance_squared(place) <= line.points[nearest].distance_squared(place) {
@@ -49,7 +47,7 @@ pub fn under(line: Line, place: Point) -> Size? {
     }
   }
 
-  if nearest == 0 or line.points[nearest].distance_squared(place) > grasp * grasp { return none }
+  if nearest == 0 or not line.points[nearest].is_within(place, grasp) { return none }
   nearest
 }
 

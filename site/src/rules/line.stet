@@ -5,6 +5,10 @@ import ./grid { Point }
 import ./lengths { is_shorter }
 import ./plan { Plan }
 
+// A pointer that's this near to a point of the line is on that point. So the tip trails this far
+// behind a drag, and the shaking of a slow hand adds no distance.
+pub const slack = 400
+
 pub type Line { pub readonly plan: Plan, pub readonly points: List<Point> }
   claim @points.size >= 1 and @points[0] == @plan.start
   // The line ends before the music does.

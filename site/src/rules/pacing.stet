@@ -1,19 +1,15 @@
 // Lays even steps along a curve, from exactly its first place to exactly its last. This only
 // proposes them, and the line decides.
-import vectors { Vec2, vec2 }
+import vectors { vec2 }
 import ./grid { Point }
 import ./line { is_one_step }
 import ./plan { Plan }
-
-// A place or a move that isn't rounded, in thousandths of a tile.
-pub type Vector = Vec2<F64>
+import ./vector { Vector, nearest_point, vector_of }
 
 // How far a point may be moved each way when it's rounded, to keep its steps even.
 const max_rounding = 2
 
 const max_corrections = 12
-
-pub fn vector_of(point: Point) -> Vector { vec2(F64(point.x), F64(point.y)) }
 
 pub fn length_of(curve: [Vector]) -> F64 {
   var length = 0.0
@@ -147,7 +143,3 @@ fn points_around(place: Vector) -> List<Point> {
 
   points
 }
-
-pub fn nearest_point(place: Vector) -> Point { Point { x: whole(place.x), y: whole(place.y) } }
-
-pub fn whole(number: F64) -> Int { number.round().to_int() else panic("a curve isn't finite") }

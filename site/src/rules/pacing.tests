@@ -1,4 +1,5 @@
 import ./helpers { dusty_room }
+import ./vector { whole }
 
 fn is_even(points: [Point]) -> Bool {
   var is_all_even = true

@@ -1,10 +1,8 @@
 // Decides how much of the line a drag has gone back over. A twirl goes whole or not at all, and the
 // pointer may go round its loop or skip it.
-import ./couple { stride }
+import ./couple { half_bar, stride }
 import ./grid { Point }
-import ./hold { half_bar }
-import ./line { Line }
-import ./steering { is_within, slack }
+import ./line { Line, slack }
 import ./twirl
 
 // A twirl holds still this far from its end, so that a finger which takes hold just behind it can
@@ -39,13 +37,13 @@ pub fn Trail.retrace(edit self, edit line: Line, pointer: Point) -> Bool {
     @rub_out_after(edit line, line.steps() - 1)
   }
 
-  if is_within(line.tip(), pointer, slack) { return true }
+  if line.tip().is_within(pointer, slack) { return true }
 
   // The pointer has left the tip, but it may have skipped a loop and be further back.
   nearest = @way_back.min_by(step => line.points[step].distance_squared(pointer))
     else panic("the way back is empty")
   twirl_end = @twirl_under(line, pointer)
-  if is_within(line.points[nearest], pointer, slack) {
+  if line.points[nearest].is_within(pointer, slack) {
     @rub_out_after(edit line, max(nearest, twirl_end else 0))
   } else if twirl_end is none {
     self = Trail()
@@ -70,7 +68,7 @@ fn Trail.earliest(self) -> Size { @way_back[@way_back.size - 1] }
 
 // Whether the pointer is within reach of this step, and nearer to the one before.
 fn is_going_back(line: Line, step: Size, pointer: Point, reach: Int) -> Bool {
-  if step == 0 or not is_within(line.points[step], pointer, reach) { return false }
+  if step == 0 or not line.points[step].is_within(pointer, reach) { return false }
   line.points[step - 1].distance_squared(pointer) < line.points[step].distance_squared(pointer)
 }
 
@@ -78,10 +76,10 @@ fn is_going_back(line: Line, step: Size, pointer: Point, reach: Int) -> Bool {
 fn Trail.go_round(edit self, edit line: Line, pointer: Point) {
   end = last_twirl(line, line.steps(), _ => true) else return
   for step in end - half_bar..end {
-    if is_within(line.points[step], pointer, loop_margin) { @passed.add(step) }
+    if line.points[step].is_within(pointer, loop_margin) { @passed.add(step) }
   }
 
-  if @passed.size == half_bar and is_within(line.points[end], pointer, loop_margin) {
+  if @passed.size == half_bar and line.points[end].is_within(pointer, loop_margin) {
     @rub_out_after(edit line, end - half_bar)
   }
 }
@@ -89,8 +87,8 @@ fn Trail.go_round(edit self, edit line: Line, pointer: Point) {
 // The end of the latest twirl that the pointer is on, of those that it has come back to.
 fn Trail.twirl_under(self, line: Line, pointer: Point) -> Size? {
   last_twirl(line, @earliest(), end => {
-    is_within(line.points[end], pointer, twirl_slack)
-      or line.points[end - half_bar..end].any(point => is_within(point, pointer, slack))
+    line.points[end].is_within(pointer, twirl_slack)
+      or line.points[end - half_bar..end].any(point => point.is_within(pointer, slack))
   })
 }
 

@@ -1,8 +1,8 @@
 // The smooth curve that a stretch of line makes when it's pulled, before it's cut into steps.
-import ./couple { stride }
-import ./hold { half_bar }
+import ./couple { half_bar, stride }
+import ./hold
 import ./line { Line }
-import ./pacing { Vector, vector_of }
+import ./vector { Vector, vector_of }
 
 // Each side of the held point is cut into at least this many legs, so a long pull shows no corners.
 const legs_per_side = 96

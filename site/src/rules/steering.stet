@@ -2,11 +2,8 @@
 import math { tau }
 import ./couple { stride }
 import ./grid { Point }
-import ./line { Line }
+import ./line { Line, slack }
 import ./retracing { Trail }
-
-// The tip trails this far behind a drag, so that the shaking of a slow hand adds no distance.
-pub const slack = 400
 
 // A quick drag is reported in a few long moves, and a slow one in many short ones. Only the places
 // where they cross a mesh this fine are followed, and those are the same at any speed.
@@ -19,7 +16,7 @@ const max_swerves = 21
 // Leads the line to a place that was pressed, unless the press just takes hold of its tip.
 pub fn press(edit line: Line, place: Point) {
   pointer = place.nearest_on_floor()
-  if not is_within(line.tip(), pointer, slack) { approach(edit line, pointer, stride / 2) }
+  if not line.tip().is_within(pointer, slack) { approach(edit line, pointer, stride / 2) }
 }
 
 // A pointer that's dragging. It belongs to one line, which nothing else may change meanwhile.
@@ -63,7 +60,7 @@ fn mesh_lines(from: Int, to: Int) -> List<Int> {
 }
 
 fn approach(edit line: Line, target: Point, gap: Int) {
-  while not is_within(line.tip(), target, gap) {
+  while not line.tip().is_within(target, gap) {
     if not step_toward(edit line, target) { return }
   }
 }
@@ -104,8 +101,4 @@ fn stride_from(from: Point, heading: F64) -> Point {
 
 fn share_of_stride(share: F64) -> Int {
   (share * F64(stride)).round().to_int_clamped(-stride, stride)
-}
-
-pub fn is_within(one: Point, other: Point, distance: Int) -> Bool {
-  one.distance_squared(other) <= distance * distance
 }

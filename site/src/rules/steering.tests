@@ -24,7 +24,7 @@ test "a drag round corners gives the same line at any speed, to a twentieth of a
   drag_through(edit quick, corners)
   drag_through(edit slow, corners, moves: each(2, 7, 60, 900))
   expect quick.steps() == slow.steps()
-  for step, point in quick.points { expect is_within(point, slow.points[step], 50) }
+  for step, point in quick.points { expect point.is_within(slow.points[step], 50) }
 }
 
 test "a slow, shaky hand adds no distance" {
@@ -59,14 +59,14 @@ test "the line slides along a wall" {
 test "the line finds its way round a table" {
   var line = Line(dusty_room(tables: [Point { x: 8500, y: 5500 }]))
   press(edit line, Point { x: 14_500, y: 7500 })
-  expect is_within(line.tip(), Point { x: 14_500, y: 7500 }, 50)
+  expect line.tip().is_within(Point { x: 14_500, y: 7500 }, 50)
 }
 
 // How often the line turns by more than a right angle.
 fn turns_back(line: Line) -> Int {
   var count = 0
   for i in 2..line.points.size {
-    if is_within(line.points[i], line.points[i - 2], 139) { count += 1 }
+    if line.points[i].is_within(line.points[i - 2], 139) { count += 1 }
   }
 
   count
@@ -79,7 +79,7 @@ test "a drag slides along a wall or round a table without shuffling, and as far 
   drag_through(edit slow, corners, moves: each(2, 3, 7, 60, 900, 3000))
   expect turns_back(quick) == 0 and turns_back(slow) == 0
   expect quick.steps() == slow.steps() and quick.tip().x > 13_900
-  for step, point in quick.points { expect is_within(point, slow.points[step], 50) }
+  for step, point in quick.points { expect point.is_within(slow.points[step], 50) }
 }
 
 test "a hand that rests and shakes beyond a wall or over a table doesn't wind the couple on" {
@@ -96,7 +96,7 @@ test "a hand that rests and shakes beyond a wall or over a table doesn't wind th
 test "a line that has slid along a wall can still be led back along it" {
   var line = Line(dusty_room())
   drag_through(edit line, [(2500, 500), (12_000, 500), (6000, 500)], moves: each(1, 60))
-  expect is_within(line.tip(), Point { x: 6000, y: 1601 }, 200) and turns_back(line) == 1
+  expect line.tip().is_within(Point { x: 6000, y: 1601 }, 200) and turns_back(line) == 1
 }
 
 // Drags along the legs, as far as the floor's edge, and reports this many of their moves as one.
@@ -168,14 +168,14 @@ test "a curve that arrives as 48 points or more gives the same line, to within a
   expect (quick.steps() - slow.steps()).abs() <= 1 and slow.steps() > 120
   expect turns_back(quick) == 0 and turns_back(slow) == 0
   for step in 0..=min(quick.steps(), slow.steps()) {
-    expect is_within(quick.points[step], slow.points[step], 100)
+    expect quick.points[step].is_within(slow.points[step], 100)
   }
 }
 
 test "the two arches do slide, for more than three tiles" {
   expect drag_round(:along_wall, 48).points.count(point => point.y < 1620) > 30
   center = room_with_table.tables[0]
-  expect drag_round(:round_table, 48).points.count(point => is_within(point, center, 2420)) > 30
+  expect drag_round(:round_table, 48).points.count(point => point.is_within(center, 2420)) > 30
 }
 
 test "a curve that arrives as only a few points has its bends cut, and so is shorter" {

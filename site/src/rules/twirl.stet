@@ -2,13 +2,12 @@
 // ordinary steps, which is half a bar long and ends where it began.
 import math { tau }
 import vectors { vec2 }
-import ./couple { stride }
+import ./couple { half_bar, stride }
 import ./grid { Point }
-import ./hold { half_bar }
 import ./line { Line, is_one_step }
-import ./pacing { vector_of }
 import ./plan { Plan }
 import ./rooms
+import ./vector { nearest_point, vector_of }
 
 part proofs/twirl
 
@@ -40,7 +39,7 @@ fn teardrop(direction: F64) -> Loop {
     turned = F64((step - straight_steps).clamp(0, turns)) - F64(turns) / 2.0
     heading = direction + tau / 4.0 + curl * turned
     place += vec2(heading.cos(), heading.sin()) * F64(stride)
-    offsets.push(pacing.nearest_point(place))
+    offsets.push(nearest_point(place))
   }
 
   Loop { offsets }
