@@ -29,7 +29,11 @@ pub fn Drag.move_to(edit self, edit line: Line, to: Point) {
   for place in crossings(@place, to) {
     // Moving `to` onto the floor instead would bend a long move more than several short ones.
     pointer = place.nearest_on_floor()
-    if not @trail.retrace(edit line, pointer) { approach(edit line, pointer, slack) }
+    @trail.retrace(edit line, pointer)
+    if @trail.has_left(line, pointer) {
+      @trail = Trail()
+      approach(edit line, pointer, slack)
+    }
   }
 
   @place = to

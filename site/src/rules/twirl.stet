@@ -70,11 +70,11 @@ pub fn add(edit line: Line) {
   claim never panics except [there_is_no_space]
 
   if not has_music_for_one(line) { return }
-  go_round(edit line, smoothest_fit(line) else there_is_no_space())
+  add_loop(edit line, smoothest_fit(line) else there_is_no_space())
   proof couple.half_a_bar_swaps_them(line.tip(), before.steps(), line.steps())
 }
 
-fn go_round(edit line: Line, shape: Loop) {
+fn add_loop(edit line: Line, shape: Loop) {
   require has_music_for_one(line) and fits(line.plan, line.tip(), shape)
 
   spec before = old line
