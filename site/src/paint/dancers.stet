@@ -4,7 +4,7 @@ import ../rules/glide { Glide }
 import ../rules/tile { Partner }
 import ./shapes { Pen, at, box, curve, disc, in_tiles, oval, polygon, polyline }
 
-// `lift` is how far they've risen on their toes. `swirl` goes from 0 at rest to 1 in full twirl.
+// `lift` is how far they've risen on their toes. `swirl` goes from 0 at rest to 1 in full swing.
 pub data Pose { places: Glide, lift: F64, swirl: F64 }
 
 const wood = "#dba064"

@@ -16,6 +16,6 @@ test "a line is refused where it would break the room's rules" {
   expect parse(dusty_room(tables: [Point { x: 8500, y: 5500 }]), text) is none
 }
 
-test "nonsense is refused, and so is twirling on the spot" {
+test "nonsense is refused, and so is turning on the spot" {
   expect parse(dusty_room(), each("", "!!", "5A", codec.base64_url([128, 128]))) is none
 }

@@ -30,7 +30,7 @@ pub fn Plan.new(sketch: Str, bars: u8) -> Plan {
 
 pub fn Plan.max_steps(self) -> Int { Int(@bars) * couple.steps_per_bar }
 
-// Whether the couple can twirl with their hands here, and hit neither a wall nor a table.
+// Whether the couple can turn with their hands here, and hit neither a wall nor a table.
 pub fn Plan.has_space_at(self, hands: Point) -> Bool { has_space(@tables, hands) }
 
 fn has_space(tables: [Point], hands: Point) -> Bool {

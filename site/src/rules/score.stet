@@ -54,7 +54,7 @@ pub fn of_dance(line: Line) -> Score {
 pub fn Score.count(self, kind: Tile) -> Int { @tiles.count(tile => tile == kind) }
 
 // How many of the tiles the broom reached first.
-pub fn Score.saved(self) -> Int { @tiles.count(tile => tile is :swept | :shining) }
+pub fn Score.swept_first(self) -> Int { @tiles.count(tile => tile is :swept | :shining) }
 
 pub fn Score.stars(self) -> Int {
   claim 0 <= result <= 3
@@ -66,8 +66,8 @@ pub fn Score.stars(self) -> Int {
   claim if @tiles.has(:dusty) or @tiles.has(:muddy) { result <= 1 }
 
   if @count(:shining) == @tiles.size { return 3 }
-  if @saved() == @tiles.size { return stars_when_clean }
-  if 2 * @saved() >= @tiles.size { 1 } else { 0 }
+  if @swept_first() == @tiles.size { return stars_when_clean }
+  if 2 * @swept_first() >= @tiles.size { 1 } else { 0 }
 }
 
 // Finishing early is only worth something once every tile shines.
