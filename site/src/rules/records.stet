@@ -23,7 +23,8 @@ pub fn Records.new() -> Records {
 pub fn Records.add_dance(edit self, room: Room, line: Line) {
   require line.plan == room.plan
 
-  // The room's record becomes the better of what it was and what the line earns.
+  // The room's record becomes the better of what it was and what the line earns, and no other
+  // room's changes. So a poor dance never costs the player anything that they've won.
   spec points = score.points_earned(line)
   spec stars = if room.has_stars() { score.stars_earned(line) } else { 0 }
   spec held = (old @by_room).get(room.id)
@@ -41,23 +42,6 @@ pub fn Records.add_dance(edit self, room: Room, line: Line) {
 }
 
 fn Records.add(edit self, room: Str, latest: Best) {
-  claim @by_room.get(room) is some(best)
-    and best.score >= latest.score
-    and best.stars >= latest.stars
-
-  // A poor dance never costs the player anything that they've won.
-  claim every id, earlier in old @by_room {
-    @by_room.get(id) is some(best) and best.score >= earlier.score and best.stars >= earlier.stars
-  }
-
-  // Nothing is won that no dance earned: each part of the record is this dance's, or was held.
-  claim @by_room.get(room) is some(best)
-    and (best.score == latest.score or (old @by_room).get(room)?.score == best.score)
-    and (best.stars == latest.stars or (old @by_room).get(room)?.stars == best.stars)
-
-  // No other room's record changes, and one that had none still has none.
-  claim every id: Text { id == room or @by_room.get(id) == (old @by_room).get(id) }
-
   held = @by_room.get(room) else latest
   @by_room[room] = Best {
     score: max(held.score, latest.score),

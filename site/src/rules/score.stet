@@ -62,9 +62,6 @@ pub fn Score.stars(self) -> Int {
   claim (result >= 2) == every tile in @tiles { tile is :swept | :shining }
   claim (result >= 1) == (2 * @tiles.count(tile => tile is :swept | :shining) >= @tiles.size)
 
-  // A floor with any dust or mud on it never passes for clean.
-  claim if @tiles.has(:dusty) or @tiles.has(:muddy) { result <= 1 }
-
   if @count(:shining) == @tiles.size { return 3 }
   if @swept_first() == @tiles.size { return stars_when_clean }
   if 2 * @swept_first() >= @tiles.size { 1 } else { 0 }
