@@ -1,5 +1,5 @@
 import test_tabs { BrowserTab, css }
-import ./player { draw, line_of, move_to, open_game, pull }
+import ./player { draw, line_of, move_to, open_game, open_straight_line, pull }
 import ./rules/grid { Point }
 
 with test_tabs
@@ -7,8 +7,7 @@ with test_tabs
 fn note(tab: BrowserTab) -> List<Text> { tab.texts(css(".bend-note p")) }
 
 test "the page says how much longer or shorter the line is, until it's let go" {
-  tab = open_game("/#long-way")
-  draw(tab, [(14.5, 5.5)])
+  tab = open_straight_line()
   pull(tab, [(5.7, 5.5)])
   expect note(tab) == ["The line is the same length"]
   move_to(tab, 5.7, 8.05)

@@ -1,23 +1,14 @@
 import test_tabs { BrowserTab, css, wait }
 import ./player {
-  canvas, dance_through, draw, line_of, move_to, music, open_game, pixel, pull, row_shown, tally,
+  canvas, dance_through, draw, line_of, move_to, music, open_game, open_straight_line, pixel,
+  press_keys, pull, row_shown, tally,
 }
 import ./rules/bend
 import ./rules/grid { Point }
-import ./rules/helpers { clicked }
+import ./rules/helpers { bent, clicked, first_steps, long_way, straight }
 import ./rules/link
-import ./rules/rooms
 
 with test_tabs
-
-const straight = clicked(rooms.all[1].plan, [(14_500, 5500)])
-const bent = bend.pull(straight, 32, Point { x: 0, y: 2400 }).line
-
-fn open_straight_line() -> BrowserTab {
-  tab = open_game("/#long-way")
-  draw(tab, [(14.5, 5.5)])
-  tab
-}
 
 fn is_one_undo_from_empty(tab: BrowserTab) -> Bool {
   tab.click("Undo")
@@ -46,7 +37,7 @@ test "a pull gives the very same link in one move, in a hundred, or the long way
   draw(tab, [(5.7, 5.5)] + route + [(5.7, 7.9)])
   dance_through(tab, [])
   tab.click("Copy link")
-  expect (tab.copied() else "").ends_with("#{link.write(rooms.all[1], bent)}")
+  expect (tab.copied() else "").ends_with("#{link.write(long_way, bent)}")
 }
 
 test "pulling there and back, or Escape, leaves the old line and no step to undo" {
@@ -87,7 +78,7 @@ test "a drag from the tip still rubs out, and a click on the line still draws to
   // The click wobbles by just under a fifth of a tile.
   draw(tab, [(8.5, 5.5), (8.5, 5.69)])
   there_and_back = line_of(tab)
-  expect there_and_back == clicked(rooms.all[0].plan, [(14_500, 5500), (8500, 5500)])
+  expect there_and_back == clicked(first_steps.plan, [(14_500, 5500), (8500, 5500)])
   expect there_and_back.steps() == 180
 
   draw(tab, [(11.5, 5.5), (11.5, 6.5)])
@@ -162,10 +153,6 @@ test "an arrow keeps a pointer's bend as its own step, ends the pull, and draws 
     tab.click("Undo")
     expect line_of(tab).steps() == steps
   }
-}
-
-fn press_keys(tab: BrowserTab, key: Str, times: Int) {
-  for _ in 0..times { tab.press(key) }
 }
 
 test "the keys make the very same bend as a pointer, as one step of Undo" {
@@ -279,7 +266,7 @@ test "a link to a bent line dances the same, and can't be bent during the dance 
   (receipt, floor) = (tab.texts(css(".verdict li")), rows.map(row => row_shown(tab, row)))
   expect receipt == ["3 shining 300", "6 beats to spare 60", "Score 360"]
 
-  address = "/#{link.write(rooms.all[1], bent)}"
+  address = "/#{link.write(long_way, bent)}"
   tab.visit(address)
   for is_dancing in [true, false] {
     expect tab.is_visible("Skip to the end") == is_dancing

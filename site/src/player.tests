@@ -73,6 +73,13 @@ pub fn draw(tab: BrowserTab, places: [(F64, F64)]) {
   tab.pointer_up()
 }
 
+// The Long Way, after one click on the far side of the floor.
+pub fn open_straight_line() -> BrowserTab {
+  tab = open_game("/#long-way")
+  draw(tab, [(14.5, 5.5)])
+  tab
+}
+
 // The line on the floor, going by what the page has saved for the room that's open.
 pub fn line_of(tab: BrowserTab) -> Line {
   room = tab.address().strip_prefix("/#") else panic("no room is open")
@@ -93,3 +100,7 @@ pub fn dance_through(tab: BrowserTab, places: [(F64, F64)]) {
 }
 
 pub fn enter(tab: BrowserTab, room: Str) { tab.click(css("nav a", showing: room)) }
+
+pub fn press_keys(tab: BrowserTab, key: Str, times: Int) {
+  for _ in 0..times { tab.press(key) }
+}

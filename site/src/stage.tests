@@ -1,6 +1,7 @@
 import test_tabs { BrowserTab, wait }
 import ./player {
-  canvas, color_at, draw, enter, move_to, open_game, partner_shown, pixel, pull, row_shown,
+  canvas, color_at, draw, enter, move_to, open_game, open_straight_line, partner_shown, pixel,
+  press_keys, pull, row_shown,
 }
 
 with test_tabs
@@ -63,8 +64,7 @@ fn lit(tab: BrowserTab, places: [(F64, F64)]) -> List<Bool> {
 }
 
 test "a hovering mouse lights up the stretch that it would bend, and a finger leaves no light" {
-  tab = open_game("/#long-way")
-  draw(tab, [(14.5, 5.5)])
+  tab = open_straight_line()
   places = [(3.1, 5.5), (3.5, 5.5), (7.9, 5.5), (8.3, 5.5)]
   move_to(tab, 5.7, 5.9)
   expect lit(tab, places) == [false, true, true, false]
@@ -84,8 +84,7 @@ test "a hovering mouse lights up the stretch that it would bend, and a finger le
 }
 
 test "while a stretch is pulled, it's lit where it now is, and shows faintly where it was" {
-  tab = open_game("/#long-way")
-  draw(tab, [(14.5, 5.5)])
+  tab = open_straight_line()
   pull(tab, [(5.7, 5.5), (5.7, 7.9)])
   expect lit(tab, [(5.7, 7.9), (5.7, 5.5), (8.05, 5.5), (8.3, 5.5)]) == [true, false, true, false]
   (faint, mark) = (color_at(tab, 5.7, 5.5), color_at(tab, 10.65, 4.65))
@@ -96,8 +95,7 @@ test "while a stretch is pulled, it's lit where it now is, and shows faintly whe
 }
 
 test "a dot that the keys hold is lit" {
-  tab = open_game("/#long-way")
-  draw(tab, [(14.5, 5.5)])
-  for _ in 0..6 { tab.press("[") }
+  tab = open_straight_line()
+  press_keys(tab, "[", 6)
   expect lit(tab, [(3.1, 5.5), (3.5, 5.5), (5.7, 5.76), (8.3, 5.5)]) == [false, true, true, false]
 }

@@ -1,18 +1,15 @@
 import test_tabs { BrowserTab, css, open_tab, wait }
 import ./paint/shapes
 import ./player {
-  canvas, dance_through, draw, line_of, move_to, music, open_game, partner_shown, pixel, pull,
-  tally,
+  canvas, dance_through, draw, line_of, move_to, music, open_game, open_straight_line,
+  partner_shown, pixel, press_keys, pull, tally,
 }
-import ./rules/bend
 import ./rules/grid { Point }
-import ./rules/helpers { clicked }
-import ./rules/rooms
+import ./rules/helpers { bent, clicked, long_way, straight }
 
 with test_tabs
 
-const approach = clicked(rooms.all[1].plan, [(5500, 5500)])
-const straight = clicked(rooms.all[1].plan, [(14_500, 5500)])
+const approach = clicked(long_way.plan, [(5500, 5500)])
 
 fn open_approach() -> BrowserTab {
   tab = open_game("/#long-way")
@@ -100,17 +97,16 @@ test "a key that's held adds one twirl, which Undo, Redo and a reload treat like
 
 test "a bend that's under way is kept first, as its own step" {
   set_time_limit(120s)
-  tab = open_game("/#long-way")
-  draw(tab, [(14.5, 5.5)])
+  tab = open_straight_line()
   if each(true, false) {
-    for _ in 0..6 { tab.press("[") }
-    for _ in 0..24 { tab.press("down") }
+    press_keys(tab, "[", 6)
+    press_keys(tab, "down", 24)
   } else {
     pull(tab, [(5.7, 5.5), (5.7, 7.9)])
   }
 
   tab.press("t")
-  (bent, twirled) = (bend.pull(straight, 32, Point { x: 0, y: 2400 }).line, line_of(tab))
+  twirled = line_of(tab)
   expect twirled.steps() == bent.steps() + 24 and twirled.points[..=bent.steps()] == bent.points
   expect twirled.tip() == Point { x: 14_500, y: 5500 }
   move_to(tab, 5.7, 3.0)
@@ -136,8 +132,7 @@ test "a drag that's under way is kept first, as its own step, and ends there" {
 }
 
 test "a press that could still be a click neither clicks nor bends, once a twirl has ended it" {
-  tab = open_game("/#long-way")
-  draw(tab, [(14.5, 5.5)])
+  tab = open_straight_line()
   pull(tab, [(8.5, 5.5), (8.5, 5.65)])
   tab.press("t")
   tab.pointer_up()
@@ -245,7 +240,7 @@ test "a twirl in the encore sweeps and mops, just as its forecast says" {
 
 test "with less than half a bar of music, there's no twirl and no step to undo" {
   tab = open_game()
-  for _ in 0..7 { tab.press("t") }
+  press_keys(tab, "t", 7)
   expect tab.is_enabled("Twirl")
   tab.press("right")
   expect tab.is_disabled("Twirl")

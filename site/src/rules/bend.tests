@@ -1,15 +1,10 @@
 import math { pi }
 import random
 import ./floor
-import ./helpers { clicked }
+import ./helpers { cake, clicked, encore, first_steps, long_way, sample_rooms, straight }
 import ./notation
-import ./rooms
 import ./steering
 import ./twirl
-
-const first_steps = rooms.all[0].plan
-const cake = rooms.all[4].plan
-const straight = clicked(rooms.all[1].plan, [(14_500, 5500)])
 
 fn pull_from(line: Line, from: (Int, Int), to: (Int, Int)) -> Bend {
   held = hold.under(line, Point { x: from.0, y: from.1 }) else panic("the line isn't there")
@@ -56,7 +51,7 @@ test "a bend can be pulled shorter again" {
 }
 
 test "the music stops a bend, and the line keeps its end" {
-  line = clicked(first_steps, [(14_500, 5500), (14_500, 2500), (11_500, 2500)])
+  line = clicked(first_steps.plan, [(14_500, 5500), (14_500, 2500), (11_500, 2500)])
   bend = pull_from(line, (5500, 5500), (5500, 9000))
   expect line.steps() == 180 and bend.line.steps() == 192 and bend.stopped_by == Obstacle.music
   expect bend.line.tip() == Point { x: 11_500, y: 2500 }
@@ -67,7 +62,7 @@ test "the music stops a bend, and the line keeps its end" {
 }
 
 test "a table stops a bend, even with space beyond it, and so does a wall" {
-  line = clicked(cake, [(2500, 2500), (14_500, 2500)])
+  line = clicked(cake.plan, [(2500, 2500), (14_500, 2500)])
   bend = pull_from(line, (8500, 2500), (8500, each(3200, 5500, 8500, 90_000)))
   expect 3000 <= bend.place().y <= 3100 and bend.stopped_by == Obstacle.table
 
@@ -85,8 +80,8 @@ test "a held point that's stopped has gone straight, and doesn't slide along the
 
 test "a line that has slid along a wall or round a table comes away freely" {
   amount = each(300, 450, 700, 1000, 1400)
-  by_wall = clicked(first_steps, [(2500, 0), (14_000, 0)])
-  by_table = clicked(cake, [(7000, 2000), (8600, 5500), (12_000, 4500)])
+  by_wall = clicked(first_steps.plan, [(2500, 0), (14_000, 0)])
+  by_table = clicked(cake.plan, [(7000, 2000), (8600, 5500), (12_000, 4500)])
   for line in [by_wall, by_table] {
     held = line.points.find_where(point => point.x > 8500) else panic("the line is too short")
     from = line.points[held]
@@ -98,14 +93,14 @@ test "a line that has slid along a wall or round a table comes away freely" {
 }
 
 test "where the line goes back over itself, only the way back bends" {
-  line = clicked(first_steps, [(14_500, 5500), (8500, 5500)])
+  line = clicked(first_steps.plan, [(14_500, 5500), (8500, 5500)])
   bent = pull_from(line, (11_500, 5500), (11_500, 6500)).line
   expect bent.steps() > 180 and bent.points[..=126] == line.points[..=126]
   expect bent.points[bent.steps() - 6..] == line.points[174..]
 }
 
 test "a hairpin can be pulled longer or shorter, or to one side" {
-  line = clicked(first_steps, [(10_500, 5500), (6500, 5500)])
+  line = clicked(first_steps.plan, [(10_500, 5500), (6500, 5500)])
   (x, y) = each((11_000, 5500), (11_050, 5500), (9250, 5500), (10_500, 6500), (12_000, 4000))
   bend = pull_from(line, (10_500, 5500), (x, y))
   expect bend.stopped_by is none and distance(bend.place(), Point { x, y }) <= 250.0
@@ -113,7 +108,7 @@ test "a hairpin can be pulled longer or shorter, or to one side" {
 
 // Clicks make long legs, which slide along walls and tables. The arrows make a tangle of corners.
 fn scribble(edit rng: random.Rng, has_twirls: Bool = false) -> Line {
-  var line = Line(rooms.all[[0, 4, 6, 8][rng.below(4)]].plan)
+  var line = Line((sample_rooms + [encore])[rng.below(4)].plan)
   is_tangled = rng.below(3) == 0
   while line.steps() < 100 {
     while has_twirls and rng.below(2) == 0 { twirl.add(edit line) }
@@ -190,7 +185,7 @@ test "bend after bend, a line follows the pull or says why not, and keeps its ru
 test "a line with twirls bends like any other" (seed: u32) { check_bends(seed, has_twirls: true) }
 
 test "a twirl that's outside the stretch stays just as it was" {
-  var line = clicked(rooms.all[1].plan, [(10_500, 5500)])
+  var line = clicked(long_way.plan, [(10_500, 5500)])
   twirl.add(edit line)
   bent = pull_from(line, (5700, 5500), (5700, 7900)).line
   expect bent.steps() > line.steps() and twirl.ends_at(bent, bent.steps())

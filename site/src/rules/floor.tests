@@ -1,7 +1,6 @@
 import math { tau }
 import ./grid { Point }
-import ./helpers { dusty_room, straight_line }
-import ./rooms
+import ./helpers { dusty_room, long_way, straight_line }
 import ./steering
 import ./twirl
 
@@ -39,7 +38,7 @@ test "an approach that's half a bar longer changes who arrives first" {
 
 // The three dusty tiles of The Long Way, after a click here and another at the far end.
 fn long_way_by(x: Int, y: Int) -> List<Tile> {
-  var line = Line(rooms.all[1].plan)
+  var line = Line(long_way.plan)
   steering.press(edit line, Point { x, y })
   steering.press(edit line, Point { x: 14_500, y: 5500 })
   at_end(line)[77..80]

@@ -1,11 +1,38 @@
+import ./bend
 import ./grid { Point }
 import ./line { Line }
 import ./plan { Plan }
+import ./rooms { Room }
 import ./steering { Drag }
 import ./tile { Tile }
 
 // A straight part of a drag, as it's reported when it's slow: one small move, many times over.
 pub data Leg { across: i8, down: i8, moves: u8 }
+
+pub const first_steps = room_with_id("first-steps")
+pub const long_way = room_with_id("long-way")
+pub const cake = room_with_id("cake")
+pub const two_tables = room_with_id("two-tables")
+pub const encore = room_with_id("encore")
+
+// These have no table, one and two.
+pub const sample_rooms: List<Room> = [first_steps, cake, two_tables]
+
+fn room_with_id(id: Str) -> Room {
+  rooms.all.first_where(room => room.id == id) else panic("there's no such room")
+}
+
+// The Long Way's line after one click on the far side of the floor. It has 120 steps, and makes
+// mud.
+pub const straight = clicked(long_way.plan, [(14_500, 5500)])
+
+// The same, with its second dot pulled down until the mud has turned to gold.
+pub const bent = bend.pull(straight, 32, Point { x: 0, y: 2400 }).line
+
+// Spreads two generated bytes over the whole floor.
+pub fn place_for(across: u8, down: u8) -> Point {
+  Point { x: Int(across) * (grid.width / 255), y: Int(down) * (grid.height / 255) }
+}
 
 // A room that's dusty all over, where the couple start halfway down the left side.
 pub fn dusty_room(bars: u8 = 8, tables: [Point] = []) -> Plan {

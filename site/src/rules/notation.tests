@@ -1,11 +1,9 @@
-import ./helpers { dusty_room, straight_line }
+import ./helpers { dusty_room, place_for, straight_line }
 import ./steering
 
 test "any line reads back as it was written" (presses: [(u8, u8); 5]) {
   var line = straight_line(dusty_room(), 1)
-  for (x, y) in presses {
-    steering.press(edit line, Point { x: Int(x) * 66, y: Int(y) * 43 })
-  }
+  for (x, y) in presses { steering.press(edit line, place_for(x, y)) }
 
   expect parse(dusty_room(), write(line)) == line
 }

@@ -1,4 +1,4 @@
-import ./helpers { straight_line }
+import ./helpers { first_steps, straight_line }
 
 test "the best score and the most stars are both kept" {
   var records = Records()
@@ -17,12 +17,12 @@ test "a room's first dance is its record, even below zero, and leaves the other 
 
 test "a dance is recorded under its room, with what it earned there" {
   var records = Records()
-  records.add_dance(rooms.all[0], straight_line(rooms.all[0].plan, 120))
+  records.add_dance(first_steps, straight_line(first_steps.plan, 120))
   expect records.by_room.get("first-steps") == Best { score: 440, stars: 3 }
 }
 
 test "a room that offers no stars records none, even for a perfect dance" {
   var records = Records()
-  records.add_dance(Room { ..rooms.all[0], hint: [] }, straight_line(rooms.all[0].plan, 120))
+  records.add_dance(Room { ..first_steps, hint: [] }, straight_line(first_steps.plan, 120))
   expect records.by_room.get("first-steps") == Best { score: 440, stars: 0 }
 }

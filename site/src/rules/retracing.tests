@@ -1,9 +1,9 @@
 // Drags back along random lines that have twirls, sharp corners and tight places.
 import ./grid { Point }
-import ./helpers { drag_through, straight_line }
+import ./helpers { drag_through, first_steps, place_for, sample_rooms, straight_line }
 import ./line { Line }
 import ./plan { Plan }
-import ./rooms
+import ./rooms { Room }
 import ./steering { Drag }
 import ./twirl
 
@@ -17,15 +17,16 @@ data Turn { move: Move, twirls: u8 }
 // tests don't rely on the code that finds them.
 data Drawing { line: Line, twirl_ends: List<Size> = [] }
 
-// These rooms have no table, one and two.
-fn plan_for(room: u8) -> Plan { Plan { ..rooms.all[[0, 4, 6][room % 3]].plan, bars: 60 } }
+fn with_long_music(room: Room) -> Plan { Plan { ..room.plan, bars: 60 } }
+
+const open_floor = with_long_music(first_steps)
 
 fn drawn(from: Line, turns: [Turn]) -> Drawing {
   var drawing = Drawing { line: from }
   for turn in turns {
     tip = drawing.line.tip()
     match turn.move {
-      :click(x, y) => steering.press(edit drawing.line, Point { x: Int(x) * 66, y: Int(y) * 43 })
+      :click(x, y) => steering.press(edit drawing.line, place_for(x, y))
       :flick(across, down, steps) => {
         target = Point { x: tip.x + 1000 * Int(across), y: tip.y + 1000 * Int(down) }
         for _ in 0..=steps % 9 { _ = steering.step_toward(edit drawing.line, target) }
@@ -72,7 +73,7 @@ test "dragging back along any line, as it's shown, rubs all of it out" (
   room: u8,
   turns: [Turn; 6],
 ) {
-  drawing = drawn(Line(plan_for(room)), turns)
+  drawing = drawn(Line(with_long_music(sample_rooms[room % 3])), turns)
   var line = copy drawing.line
   drag_through(edit line, way_back(drawing, 0, [:round]))
   expect line.steps() == 0
@@ -82,10 +83,10 @@ test "dragging back ends the line there, whichever loops it goes round or skips"
   turns: [Turn; 6],
   passings: [Passing; 5],
 ) {
-  drawing = drawn(straight_line(plan_for(0), 40), turns)
+  drawing = drawn(straight_line(open_floor, 40), turns)
   var line = copy drawing.line
   drag_through(edit line, way_back(drawing, 10, passings))
-  expect line == straight_line(plan_for(0), 10)
+  expect line == straight_line(open_floor, 10)
 }
 
 test "a line that's folded among its twirls is rubbed out too" {
@@ -100,18 +101,18 @@ test "a line that's folded among its twirls is rubbed out too" {
     [corner, Turn { move: :flick(0, 1, 6), twirls: 1 }, Turn { ..corner, twirls: 1 }],
   )
 
-  drawing = drawn(straight_line(plan_for(0), 40), turns)
+  drawing = drawn(straight_line(open_floor, 40), turns)
   for passings in [[Passing.round; 3], [:round, :round, :skip]] {
     var line = copy drawing.line
     drag_through(edit line, way_back(drawing, 10, passings))
-    expect line == straight_line(plan_for(0), 10)
+    expect line == straight_line(open_floor, 10)
   }
 }
 
 // What's left of a straight line with twirls, after a hand goes back by every fourth of its points.
 fn left_by_a_loose_hand(gaps: [(u8, u8)], passings: [Passing], wobbles: [(i8, i8)]) -> Size {
   turns = gaps.map(((steps, twirls)) => Turn { move: :flick(1, 0, steps), twirls })
-  drawing = drawn(straight_line(plan_for(0), 40), turns)
+  drawing = drawn(straight_line(open_floor, 40), turns)
   var places = List<(Int, Int)>()
   for i, (x, y) in way_back(drawing, 10, passings) {
     (across, down) = wobbles[i % wobbles.size]
@@ -143,7 +144,7 @@ test "no drag leaves part of a twirl, however it strays from the line" (
   passings: [Passing; 3],
   strays: [(i8, i8); 7],
 ) {
-  drawing = drawn(Line(plan_for(room)), turns)
+  drawing = drawn(Line(with_long_music(sample_rooms[room % 3])), turns)
   var line = copy drawing.line
   var pointer = line.tip(), kept = line.steps()
   var drag = Drag(pointer)
@@ -170,7 +171,7 @@ test "a straight drag that leaves a twirl clear of the line before it keeps it, 
   across: i8,
   down: i8,
 ) {
-  var drawing = drawn(Line(plan_for(0)), turns)
+  var drawing = drawn(Line(open_floor), turns)
   twirl.add(edit drawing.line)
   drawing.twirl_ends.push(drawing.line.steps())
   (tip, heading) = (drawing.line.tip(), F64(down).atan2(F64(across)))

@@ -1,10 +1,11 @@
-import ./helpers { drag_through, straight_line }
+import ./helpers { drag_through, encore, long_way, straight_line }
 import ./hint
 import ./line { Line }
 import ./score
 
 test "tracing a room's hint wins three stars, with music to spare, however slowly it's done" {
-  room = all[each(0..8)]
+  with_stars = all.filter(room => room != encore)
+  room = with_stars[each(0..with_stars.size)]
   curve = hint.curve(room)
   var line = Line(room.plan)
   drag_through(edit line, curve.map(point => (point.x, point.y)), moves: each(1, 2, 7, 60))
@@ -13,7 +14,7 @@ test "tracing a room's hint wins three stars, with music to spare, however slowl
   expect score.of_dance(line).spare_beats >= 3
 }
 
-test "only the encore has no stars" { expect all.filter(room => not room.has_stars()) == all[8..] }
+test "only the encore has no stars" { expect all.filter(room => not room.has_stars()) == [encore] }
 
 test "each room has its own id, some dust, and space for the couple at its start" {
   for room in all {
@@ -23,6 +24,6 @@ test "each room has its own id, some dust, and space for the couple at its start
   }
 }
 
-test "as its advice says, going straight through the second room makes mud" {
-  expect score.of_dance(straight_line(all[1].plan, 128)).tiles == [:muddy, :muddy, :muddy]
+test "as its advice says, going straight through The Long Way makes mud" {
+  expect score.of_dance(straight_line(long_way.plan, 128)).tiles == [:muddy, :muddy, :muddy]
 }

@@ -1,4 +1,4 @@
-import ./helpers { Leg, drag_through, dusty_room, straight_line }
+import ./helpers { Leg, drag_through, dusty_room, place_for, straight_line }
 import ./plan { Plan }
 import ./twirl
 
@@ -127,9 +127,9 @@ test "a shaking hand soon stops adding distance, wherever it rests" (
   shake: [(i8, i8); 4],
 ) {
   var line = Line(room_with_table)
-  corners = places.map(((x, y)) => (Int(x) * 66, Int(y) * 43))
-  drag_through(edit line, corners)
-  tremor = shake.map(((x, y)) => Point { x: corners[2].0 + x / 2, y: corners[2].1 + y / 2 })
+  corners = places.map(((x, y)) => place_for(x, y))
+  drag_through(edit line, corners.map(corner => (corner.x, corner.y)))
+  tremor = shake.map(((x, y)) => Point { x: corners[2].x + x / 2, y: corners[2].y + y / 2 })
   var drag = Drag(tremor[0]), longest = 0
   for round in 0..30 {
     for i in 0..4 {

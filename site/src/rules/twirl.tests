@@ -1,12 +1,12 @@
 import ./floor
-import ./helpers { clicked, dusty_room, straight_line }
+import ./helpers {
+  clicked, dusty_room, long_way, place_for, sample_rooms, straight_line, two_tables,
+}
 import ./notation
 import ./plan { Plan }
 import ./rooms
 import ./steering
 import ./tile
-
-const long_way = rooms.all[1].plan
 
 // Twirls, and checks all that a twirl promises.
 fn twirled(line: Line) -> Line {
@@ -24,7 +24,7 @@ fn twirled(line: Line) -> Line {
 }
 
 fn long_way_with(twirls: Int) -> List<tile.Tile> {
-  var line = clicked(long_way, [(5500, 5500)])
+  var line = clicked(long_way.plan, [(5500, 5500)])
   for _ in 0..twirls { line = twirled(line) }
   steering.press(edit line, Point { x: 14_500, y: 5500 })
   floor.at_end(line)[77..80]
@@ -53,9 +53,9 @@ test "with less than half a bar of music, nothing is added" {
 }
 
 test "the loop lies to the couple's right, unless a wall is there" {
-  in_the_open = twirled(clicked(long_way, [(5500, 5500)]))
+  in_the_open = twirled(clicked(long_way.plan, [(5500, 5500)]))
   expect in_the_open.points[30 + 12] == Point { x: 5500, y: 6402 }
-  by_wall = clicked(long_way, [(2500, 11_000), (8000, 11_000)])
+  by_wall = clicked(long_way.plan, [(2500, 11_000), (8000, 11_000)])
   expect twirled(by_wall).points[by_wall.steps() + 12].y < by_wall.tip().y
 }
 
@@ -66,24 +66,23 @@ fn twirl_at(plan: Plan, x: Int, y: Int) {
 }
 
 test "a twirl fits right in each corner, and in the narrowest places beside the tables" {
-  two_tables = rooms.all[6].plan
   for x in [1601, 15_399] {
-    for y in [1601, 9399] { twirl_at(two_tables, x, y) }
+    for y in [1601, 9399] { twirl_at(two_tables.plan, x, y) }
   }
 
   for way in 0..=1198 {
-    twirl_at(two_tables, 7901 + way, 5500)
-    twirl_at(two_tables, 3099 - way, 5500)
-    twirl_at(two_tables, 5500, 3099 - way)
+    twirl_at(two_tables.plan, 7901 + way, 5500)
+    twirl_at(two_tables.plan, 3099 - way, 5500)
+    twirl_at(two_tables.plan, 5500, 3099 - way)
   }
 }
 
 test "any line can be twirled after each click, and reads back from a link" (
   places: [(u8, u8); 4],
 ) {
-  var line = Line(Plan { ..rooms.all[each(0, 4, 6)].plan, bars: 40 })
+  var line = Line(Plan { ..sample_rooms[each(0..sample_rooms.size)].plan, bars: 40 })
   for (x, y) in places {
-    steering.press(edit line, Point { x: Int(x) * 66, y: Int(y) * 43 })
+    steering.press(edit line, place_for(x, y))
     line = twirled(line)
   }
 
