@@ -39,6 +39,8 @@ pub fn dusty_room(bars: u8 = 8, tables: [Point] = []) -> Plan {
   Plan { tiles: List.filled(187, Tile.dusty), start: Point { x: 2500, y: 5500 }, tables, bars }
 }
 
+pub const room_with_table = dusty_room(bars: 24, tables: [Point { x: 8500, y: 5500 }])
+
 // A line that goes straight to the right, for as many of these steps as are allowed.
 pub fn straight_line(plan: Plan, steps: Int) -> Line {
   var line = Line(plan)
@@ -65,6 +67,31 @@ pub fn drag_through(edit line: Line, corners: [(Int, Int)], moves: Int = 1) {
       pointer = to
     }
   }
+}
+
+// Where a pointer is reported as it goes along the legs, if this many of their moves come as one.
+pub fn reports_along(from: Point, legs: [Leg], speed: Int, stops_at_edge: Bool) -> List<Point> {
+  var pointer = from, reports = List<Point>()
+  for leg in legs {
+    for move in 1..=Int(leg.moves) {
+      next = Point { x: pointer.x + leg.across, y: pointer.y + leg.down }
+      if next.is_on_floor() or not stops_at_edge { pointer = next }
+      if move % speed == 0 or move == leg.moves { reports.push(pointer) }
+    }
+  }
+
+  reports
+}
+
+// Drags from the tip at four speeds, through the places that are reported at each.
+pub fn is_alike_at_any_speed(start: Line, reports_at: fn(Int) -> List<Point>) -> Bool {
+  lines = [1, 2, 7, 255].map(speed => {
+    var line = copy start
+    drag_through(edit line, reports_at(speed).map(place => (place.x, place.y)))
+    line
+  })
+
+  lines.all(line => line == lines[0])
 }
 
 // The line that clicks on these places draw.

@@ -1,8 +1,9 @@
-import ./helpers { Leg, drag_through, dusty_room, place_for, straight_line }
+import ./helpers {
+  Leg, drag_through, dusty_room, is_alike_at_any_speed, place_for, reports_along, room_with_table,
+  straight_line,
+}
 import ./plan { Plan }
 import ./twirl
-
-const room_with_table = dusty_room(bars: 24, tables: [Point { x: 8500, y: 5500 }])
 
 test "a press leads the line there, unless it's on the tip" {
   var line = Line(dusty_room())
@@ -99,27 +100,14 @@ test "a line that has slid along a wall can still be led back along it" {
   expect line.tip().is_within(Point { x: 6000, y: 1601 }, 200) and turns_back(line) == 1
 }
 
-// Drags along the legs, as far as the floor's edge, and reports this many of their moves as one.
-fn drag_along(legs: [Leg], speed: Int, from: Line = Line(room_with_table)) -> Line {
-  var line = copy from
-  var drag = Drag(from.tip())
-  var pointer = from.tip()
-  for leg in legs {
-    for move in 1..=Int(leg.moves) {
-      next = Point { x: pointer.x + leg.across, y: pointer.y + leg.down }
-      if next.is_on_floor() { pointer = next }
-      if move % speed == 0 or move == leg.moves { drag.move_to(edit line, pointer) }
-    }
-  }
-
-  line
-}
-
 test "any path of the pointer gives the very same line, however it's cut into moves" (
   legs: [Leg; 6],
 ) {
-  slow = drag_along(legs, 1)
-  for speed in [2, 7, 255] { expect drag_along(legs, speed) == slow }
+  start = Line(room_with_table)
+  expect is_alike_at_any_speed(
+    start,
+    speed => reports_along(start.tip(), legs, speed, stops_at_edge: true),
+  )
 }
 
 test "a shaking hand soon stops adding distance, wherever it rests" (
@@ -292,6 +280,8 @@ test "with twirls too, a path gives the very same line however it's cut into mov
     twirl.add(edit start)
   }
 
-  slow = drag_along(legs, 1, from: start)
-  for speed in [2, 7, 255] { expect drag_along(legs, speed, from: start) == slow }
+  expect is_alike_at_any_speed(
+    start,
+    speed => reports_along(start.tip(), legs, speed, stops_at_edge: true),
+  )
 }
