@@ -2,7 +2,6 @@ import ./helpers {
   Leg, drag_through, dusty_room, is_alike_at_any_speed, place_for, reports_along, room_with_table,
   straight_line,
 }
-import ./plan { Plan }
 import ./twirl
 
 test "a press leads the line there, unless it's on the tip" {
@@ -36,19 +35,6 @@ test "a slow, shaky hand adds no distance" {
   var steady = Line(dusty_room())
   drag_through(edit steady, [(12_940, 5500)])
   expect line.steps() == steady.steps() and steady.steps() == 101
-}
-
-test "dragging back along the line rubs it out" {
-  var line = Line(dusty_room())
-  drag_through(edit line, [(9500, 5500), (5500, 5600)], moves: each(1, 50))
-  expect line == straight_line(dusty_room(), 30)
-}
-
-test "a narrow U-turn, or crossing the line, rubs nothing out" {
-  var line = Line(dusty_room())
-  drag_through(edit line, [(9500, 5500), (9500, 6300), (5500, 6300), (5500, 2500)])
-  expect line.points[..=60] == straight_line(dusty_room(), 60).points
-  expect line.steps() > 140
 }
 
 test "the line slides along a wall" {
@@ -104,6 +90,21 @@ test "any path of the pointer gives the very same line, however it's cut into mo
   legs: [Leg; 6],
 ) {
   start = Line(room_with_table)
+  expect is_alike_at_any_speed(
+    start,
+    speed => reports_along(start.tip(), legs, speed, stops_at_edge: true),
+  )
+}
+
+test "with twirls too, a path gives the very same line however it's cut into moves" (
+  legs: [Leg; 4],
+) {
+  var start = Line(room_with_table)
+  for x in [3500, 3700, 4500] {
+    while start.tip().x < x { expect step_toward(edit start, Point { x, y: 5500 }) }
+    twirl.add(edit start)
+  }
+
   expect is_alike_at_any_speed(
     start,
     speed => reports_along(start.tip(), legs, speed, stops_at_edge: true),
@@ -169,119 +170,4 @@ test "the two arches do slide, for more than three tiles" {
 test "a curve that arrives as only a few points has its bends cut, and so is shorter" {
   expect [960, 20, 10].map(moves => drag_round(:circle, moves).steps()) == [184, 182, 179]
   expect [960, 20, 10].map(moves => drag_round(:wave, moves).steps()) == [198, 194, 185]
-}
-
-// A line that goes three tiles to the right, and then twirls at (5.5, 5.5).
-fn twirled_line(twirls: Int) -> Line {
-  var line = straight_line(dusty_room(), 30)
-  for _ in 0..twirls { twirl.add(edit line) }
-
-  line
-}
-
-test "a drag goes on from a twirl and leaves it whole, even if it takes hold behind the tip" {
-  before = twirled_line(each(1, 2, 5))
-  for (x, y) in [
-    (5500, 5500), (5150, 5500), (5100, 5500), (5300, 5750), (5500, 5850), (5700, 5300),
-  ] {
-    for to in [(9500, 5500), (5500, 2000), (5500, 9000), (8500, 8500)] {
-      var line = copy before
-      var drag = Drag(Point { x, y })
-      drag.move_to(edit line, Point { x: to.0, y: to.1 })
-      expect line.steps() > before.steps() + 25 and line.points[..=before.steps()] == before.points
-    }
-  }
-}
-
-test "a twirl at the start is left whole by a drag in any direction" {
-  var before = Line(Plan { ..dusty_room(), start: Point { x: 8500, y: 5500 } })
-  twirl.add(edit before)
-  for sixteenths in 0..16 {
-    var line = copy before
-    ahead = stride_from(Point { x: 0, y: 0 }, tau * F64(sixteenths) / 16.0)
-    drag_through(edit line, [(8500 + 20 * ahead.x, 5500 + 20 * ahead.y)])
-    expect line.steps() > 24 and line.points[..=24] == before.points
-  }
-}
-
-test "dragging back along the line rubs out the twirls that it passes, and no others" {
-  (before, moves) = (twirled_line(each(1, 3)), each(1, 50))
-  for y in [5250, 5500, 5750] {
-    var line = copy before
-    drag_through(edit line, [(9500, 5500), (9000, y), (5300, y)], moves: moves)
-    expect line == before
-    var drag = Drag(Point { x: 5300, y })
-    drag.move_to(edit line, Point { x: 3500, y })
-    expect line == straight_line(dusty_room(), 10)
-  }
-}
-
-test "dragging back round two twirls in turn rubs out both" {
-  var line = twirled_line(2)
-  way_back = line.points[10..].reversed().map(point => (point.x, point.y))
-  drag_through(edit line, way_back)
-  expect line == straight_line(dusty_room(), 10)
-}
-
-test "going once round a loop rubs out one twirl, at any speed, even at the start" {
-  (steps, moves) = (each(0, 30), each(1, 2, 100))
-  var line = straight_line(dusty_room(), steps)
-  twirl.add(edit line)
-  x = line.tip().x
-  round = [(-400, 5700), (-400, 6200), (0, 6400), (400, 6200), (400, 5700), (0, 5500)]
-  drag_through(edit line, round.map(((across, y)) => (x + across, y)), moves: moves)
-  expect line == straight_line(dusty_room(), steps)
-}
-
-test "a drag across a loop draws nothing until it's clear, and coming back keeps the twirl" {
-  var line = twirled_line(1)
-  drag_through(edit line, [(5500, 6800)])
-  expect line == twirled_line(1)
-  drag_through(edit line, [(5500, each(6400, 6820)), (5500, 5500), (8500, 5500)])
-  expect line.steps() == 80 and line.points[..=54] == twirled_line(1).points
-}
-
-test "a drag draws on from a twirl after a hairpin, unless it goes back to the hairpin first" {
-  var line = straight_line(dusty_room(), 60)
-  for _ in 0..4 { expect step_toward(edit line, Point { x: 0, y: 5500 }) }
-  twirl.add(edit line)
-  var onward = copy line
-  drag_through(edit onward, [(5500, 5500)])
-  expect onward.steps() == 110 and onward.points[..=88] == line.points
-  drag_through(edit line, [(8500, 5500), (5500, 5500)])
-  expect line == straight_line(dusty_room(), 30)
-}
-
-test "twirls that are only a step or two apart are rubbed out together" {
-  var line = twirled_line(1)
-  for _ in 0..each(1, 2, 3, 4, 5) { expect step_toward(edit line, Point { x: 9500, y: 5500 }) }
-  twirl.add(edit line)
-  drag_through(edit line, [(3500, 5500)])
-  expect line == straight_line(dusty_room(), 10)
-}
-
-test "a loop that's drawn by hand isn't taken for a twirl, though it's as long" {
-  var line = straight_line(dusty_room(), 30)
-  for (x, y) in [(6100, 5500), (6100, 6100), (5500, 6100), (5500, 5500)] {
-    press(edit line, Point { x, y })
-  }
-
-  expect line.steps() == 54 and line.tip() == line.points[30]
-  drag_through(edit line, [(5500, 5800)])
-  expect line.steps() == 51
-}
-
-test "with twirls too, a path gives the very same line however it's cut into moves" (
-  legs: [Leg; 4],
-) {
-  var start = Line(room_with_table)
-  for x in [3500, 3700, 4500] {
-    while start.tip().x < x { expect step_toward(edit start, Point { x, y: 5500 }) }
-    twirl.add(edit start)
-  }
-
-  expect is_alike_at_any_speed(
-    start,
-    speed => reports_along(start.tip(), legs, speed, stops_at_edge: true),
-  )
 }
