@@ -123,7 +123,6 @@ export const music = () => evaluate(`document.querySelector(".music").innerText`
 
 // Drags through these places, which are in tiles, with this many moves in each frame.
 export async function drag(pointer, places, moves_per_frame = 1) {
-  await evaluate(`window.events = 0; window.onpointermove = () => { events += 1 }`);
   const box = await box_of(`document.querySelector("#floor")`);
   const pixels = places.map(([x, y]) => ({
     x: Math.round(box.x + ((x + 0.5) * box.width) / 18),
