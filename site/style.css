@@ -1,4 +1,5 @@
 @import "stet/look";
+@import "./layouts.css";
 
 @palette { color: #f0b83f }
 
@@ -27,27 +28,6 @@
 
 body { background: #15111f }
 
-/* The ballroom is as large as the window's height allows, with everything else beside it. */
-main {
-  display: grid;
-  grid-template:
-    "ballroom header" auto
-    "ballroom panel" 1fr
-    / minmax(0, max(22rem, (100dvh - 100px) * 18 / 14)) min(310px, 38vw);
-  gap: 14px 26px;
-  justify-content: center;
-  padding: 18px;
-}
-
-.ballroom {
-  position: sticky;
-  top: 10px;
-  grid-area: ballroom;
-  align-self: start;
-}
-
-main > header { grid-area: header }
-
 h1 {
   margin: 0;
   color: var(--primary);
@@ -67,32 +47,4 @@ h1 small {
 h1 em {
   color: var(--foreground);
   font-size: 0.7em;
-}
-
-/* On a small screen that's held sideways, the picture and the rooms stay in sight, and the rest is
-   swiped past beside them. The 76 pixels are the rooms and the padding. */
-@media (orientation: landscape) and (max-width: 740px) and (max-height: 540px),
-  (orientation: landscape) and (max-height: 390px) {
-  main {
-    grid-template-columns: minmax(0, calc((100dvh - 76px) * 18 / 14)) min(310px, 38vw);
-    gap: 8px;
-    padding: 8px;
-  }
-
-  .ballroom { top: 8px }
-  .ballroom > nav { gap: 2px }
-  h1 { padding-inline: 6px; font-size: 1.4rem }
-}
-
-/* One column is only for a screen that's tall enough to show the picture at its full width. */
-@media (max-width: 640px) and (min-height: 541px), (max-aspect-ratio: 1) {
-  main {
-    grid-template: "header" "ballroom" "panel" / minmax(0, 1fr);
-    gap: 10px;
-    padding: 10px 6px;
-  }
-
-  .ballroom { position: relative; top: 0 }
-  h1 { font-size: 1.6rem; text-align: center }
-  h1 small { display: inline; font-size: 0.7em }
 }

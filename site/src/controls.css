@@ -16,8 +16,3 @@ button {
   min-height: 48px;
   font-size: 1.2rem;
 }
-
-/* Three to a row leaves space for the tally. */
-@media (max-width: 700px) and (orientation: portrait) {
-  button:not(.main) { flex-basis: 30% }
-}

@@ -1,5 +1,4 @@
 .panel {
-  grid-area: panel;
   display: flex;
   flex-direction: column;
   gap: 14px;
@@ -52,17 +51,4 @@ h2 {
 @media (forced-colors: active) {
   .bars > div { border: 1px solid CanvasText; background: Canvas; forced-color-adjust: none }
   .bars > div > div { background: CanvasText }
-}
-
-/* On a small screen the buttons come before the figures, so they're on the screen with the floor. */
-@media (max-width: 700px), (max-height: 500px) {
-  .panel { gap: 10px; padding-inline: 6px }
-  .advice { min-height: 0 }
-  .panel > :global(.tally), .panel > :global(footer) { order: 1 }
-}
-
-/* Held upright, the tally shrinks to a row and comes first, to be watched while the line is bent. */
-@media (max-width: 700px) and (orientation: portrait) {
-  .panel { gap: 8px }
-  .panel > :global(.tally) { order: 0 }
 }

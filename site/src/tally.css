@@ -46,11 +46,3 @@ li.none { opacity: 0.6 }
 .mark-swept { background: #3f8d8b }
 .mark-muddy { background: #8a3a22 }
 .mark-dusty { background: #a9a3ab; color: #6b6573 }
-
-@media (max-width: 700px) and (orientation: portrait) {
-  .tally { padding: 0; border: 0; background: none; font-size: 0.85rem }
-  h3 { margin-bottom: 2px; font-size: inherit }
-  ul { grid-template-columns: repeat(4, auto); gap: 2px }
-  li { gap: 3px }
-  .tally .mark { width: 20px; height: 20px; margin-right: 0 }
-}
