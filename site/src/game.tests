@@ -26,6 +26,15 @@ test "the tiles change as the couple pass, and the score comes at the end" {
   expect partner_shown(tab, 13.2, 5.5) == "broom" and partner_shown(tab, 15.8, 5.5) == "mop"
 }
 
+test "a click on the head of the first room's arrow scores as README.md says" {
+  tab = open_game()
+  draw(tab, [(15.0, 5.5)])
+  expect tally(tab) == "4 shining, 0 swept, 0 muddy, 0 dusty"
+  dance_through(tab, [])
+  expect receipt(tab) == ["4 shining 400", "4 beats to spare 40", "Score 440"]
+  expect tab.name_of(css(".verdict .stars")) == "3 of 3 stars" and tab.is_visible("Next room")
+}
+
 test "half a bar more on the way lets the mop arrive first" {
   tab = open_game()
   for place in [(2.5, 6.7), (2.5, 5.5), (14.5, 5.5)] { draw(tab, [place]) }
